@@ -1,0 +1,91 @@
+// A picture of one target, which is every exposure of it so far, stacked.
+import json { Json }
+import ./calendar { slot_minutes }
+import ./light { clarity_tenths }
+import ./target { Edition, Feature, Target, hint_confidence }
+
+pub type Picture {
+  pub readonly target: Target,
+  pub readonly light: Size = 0,
+  pub readonly minutes: Size = 0,
+  // How much light it had when its prints were last sold.
+  printed_light: Size = 0,
+}
+  claim @printed_light <= @light
+
+pub Picture is Json
+
+pub fn Picture.new(take target: Target) -> Picture { Picture { target } }
+
+pub fn Picture.clarity_tenths(self) -> Int { clarity_tenths(@light, @target.faintness) }
+
+pub fn Picture.sigma_tenths(self, feature: Feature) -> Int { @target.sigma_tenths(feature, @light) }
+
+pub fn Picture.is_confirmed(self, feature: Feature) -> Bool {
+  @light >= @target.light_for(feature.clarity)
+}
+
+pub fn Picture.confirmed_count(self) -> Size { @target.features.count(it => @is_confirmed(it)) }
+
+pub fn Picture.is_complete(self) -> Bool { @target.features.all(it => @is_confirmed(it)) }
+
+pub fn Picture.is_identified(self) -> Bool { @target.is_famous or @is_confirmed(:body) }
+
+// Whether the player has been told that this feature may be there.
+pub fn Picture.is_suspected(self, feature: Feature) -> Bool {
+  @target.is_famous or (@is_identified() and @sigma_tenths(feature) >= 10 * hint_confidence)
+}
+
+pub fn Picture.title(self) -> Text {
+  if @is_identified() { @target.name } else { "Smudge {@target.number}" }
+}
+
+pub fn Picture.is_sold(self, edition: Edition) -> Bool {
+  @printed_light >= @target.light_for(edition.clarity)
+}
+
+pub fn Picture.is_for_sale(self, edition: Edition) -> Bool {
+  @light >= @target.light_for(edition.clarity) and not @is_sold(edition)
+}
+
+// What the prints that are ready would fetch.
+pub fn Picture.offer(self) -> Int {
+  Edition.all.sum(edition => if @is_for_sale(edition) { @target.price(edition) } else { 0 })
+}
+
+// All that this picture has paid, which is one bounty for each confirmed feature, and one price for
+// each edition that's been sold.
+pub fn Picture.earnings(self) -> Int { @bounties() + @print_sales() }
+
+pub fn Picture.bounties(self) -> Int {
+  @target.features.sum(it => if @is_confirmed(it) { @target.bounty(it) } else { 0 })
+}
+
+pub fn Picture.print_sales(self) -> Int {
+  Edition.all.sum(edition => if @is_sold(edition) { @target.price(edition) } else { 0 })
+}
+
+// Stacks a slot's exposure, and returns the features that it has just confirmed.
+pub fn Picture.expose(edit self, gained: Size) -> List<Feature> {
+  claim @light == old @light + gained and @minutes == old @minutes + slot_minutes
+  claim identical(@target, old @target) and @printed_light == old @printed_light
+  claim result
+    == @target.features.filter(it => @is_confirmed(it) and not (old self).is_confirmed(it))
+  claim @earnings() == (old self).earnings() + result.sum(it => @target.bounty(it))
+
+  before = copy self
+  @light += gained
+  @minutes += slot_minutes
+  @target.features.filter(it => @is_confirmed(it) and not before.is_confirmed(it))
+}
+
+// Sells every edition that's ready, and returns what they fetched.
+pub fn Picture.sell_prints(edit self) -> Int {
+  claim result == (old self).offer() and @offer() == 0
+  claim @earnings() == (old self).earnings() + result
+  claim identical(@target, old @target) and @light == old @light and @minutes == old @minutes
+
+  fetched = @offer()
+  @printed_light = @light
+  fetched
+}
