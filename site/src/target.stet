@@ -82,7 +82,7 @@ pub data Target {
   features: List<Feature>,
   // The picture is painted from this.
   seed: u32,
-} where is_ever_fainter(features)
+} where features.size <= 8 and is_ever_fainter(features)
 
 pub Target is Json
 

@@ -1,0 +1,185 @@
+// The whole observatory: tonight's bookings, the pictures, the gear and the money. Only this file
+// can change one, so the claims on the type hold whatever the page does.
+import json { Json }
+import random
+import ./calendar { Night, slot_minutes }
+import ./catalog
+import ./gear { Gear, Model }
+import ./light
+import ./picture { Picture }
+import ./target { Feature }
+
+const first_night = Night { day: 250 }
+
+// A target is known by its position among the pictures, which never changes.
+pub type TargetId = Size
+
+pub type Event = confirmed(Feature) | sold_prints
+pub data Entry { night_number: Int, id: TargetId, event: Event, pay: Int }
+pub Event is Json
+pub Entry is Json
+
+pub type Game {
+  seed: u32,
+  pub readonly night_number: Size = 1,
+  pub readonly night: Night,
+  // Who has each of tonight's slots, from dusk to dawn.
+  pub readonly bookings: List<TargetId?>,
+  pub readonly slots_passed: Size = 0,
+  pub readonly pictures: List<Picture>,
+  pub readonly gear: Gear = Gear {},
+  pub readonly cash: Int = 0,
+  spent: Int = 0,
+  pub readonly logbook: List<Entry> = [],
+}
+  // Booked minutes never exceed the night.
+  claim @bookings.size == @night.slot_count() and @slots_passed <= @bookings.size
+  claim @booked_minutes() <= @night.dark_minutes()
+  // Every dollar came from one bounty for a confirmed feature, or one sale of an edition.
+  claim @cash >= 0 and @cash + @spent == @pictures.sum(picture => picture.earnings())
+  // No id is out of range.
+  claim not @pictures.is_empty()
+  claim every booking in @bookings { (booking else 0) < @pictures.size }
+  claim every entry in @logbook { entry.id < @pictures.size }
+  // Nothing, whether an upgrade or anything else, takes an exposure away.
+  claim every method { keeps_exposures((old self).pictures, @pictures) }
+
+pub Game is Json
+
+spec fn keeps_exposures(before: [Picture], after: [Picture]) -> Bool {
+  after.size == before.size and every id in 0..before.size {
+    identical(after[id].target, before[id].target)
+      and after[id].light >= before[id].light
+      and after[id].minutes >= before[id].minutes
+  }
+}
+
+pub fn Game.new(seed: u32) -> Game {
+  // Every target begins as static.
+  claim result.pictures.all(picture => picture.light == 0)
+
+  pictures = catalog.targets(seed).map(target => Picture(target))
+  if pictures.is_empty() { panic("the catalog has no targets") }
+  Game { seed, night: first_night, bookings: List.filled(first_night.slot_count(), none), pictures }
+}
+
+pub fn Game.booked_minutes(self) -> Int { @bookings.count(it => it is not none) * slot_minutes }
+
+pub fn Game.is_dawn(self) -> Bool { @slots_passed == @bookings.size }
+
+pub fn Game.discovery_count(self) -> Int { @pictures.sum(picture => picture.confirmed_count()) }
+
+pub fn Game.is_charted(self, id: TargetId) -> Bool {
+  id < @pictures.size and @pictures[id].target.unlocked_by <= @discovery_count()
+}
+
+// The light that a target would get from one of tonight's slots.
+pub fn Game.forecast(self, id: TargetId, slot: Int) -> Size {
+  target = @pictures[id].target
+  light.in_slot(target.place, target.kind.glow, @gear, @night, slot)
+}
+
+pub fn Game.can_book(self, id: TargetId, slot: Int) -> Bool {
+  @slots_passed <= slot < @bookings.size
+    and @is_charted(id)
+    and @pictures[id].target.place.is_up_throughout(@night, slot)
+}
+
+// Gives a slot to a target, in place of any other that had it.
+pub fn Game.book(edit self, id: TargetId, slot: Int) {
+  if @can_book(id, slot) { @bookings[slot] = id }
+}
+
+pub fn Game.release(edit self, slot: Int) {
+  if @slots_passed <= slot < @bookings.size { @bookings[slot] = none }
+}
+
+// Lets the next half hour go by, with the telescope on whatever is booked.
+pub fn Game.pass_slot(edit self) {
+  // Only the target that's booked gets any light, and only if it's up for every minute.
+  claim every id in 0..@pictures.size {
+    identical(@pictures[id], (old self).pictures[id]) or (old self).is_next_on(id)
+  }
+
+  claim every id in 0..@pictures.size {
+    if @pictures[id].light != (old self).pictures[id].light { (old self).is_up_next(id) }
+  }
+
+  // It gets just what the forecast said, and half an hour.
+  claim every id in 0..@pictures.size {
+    if (old self).is_next_on(id) {
+      @pictures[id].light
+          == (old self).pictures[id].light + (old self).forecast(id, old @slots_passed)
+        and @pictures[id].minutes == (old self).pictures[id].minutes + 30
+    }
+  }
+
+  // A slot is used once.
+  claim @slots_passed == min(old @slots_passed + 1, @bookings.size) and @night == old @night
+
+  // Whatever has been confirmed is paid there and then.
+  claim @spent == old @spent
+
+  if @is_dawn() { return }
+  slot = @slots_passed
+  if @bookings[slot] is some(id) {
+    gained = @forecast(id, slot)
+    confirmed = @pictures[id].expose(gained)
+    target = @pictures[id].target
+    @cash += confirmed.sum(feature => target.bounty(feature))
+    night_number = @night_number
+    @logbook += confirmed.map(feature => {
+      Entry { night_number, id, event: :confirmed(feature), pay: target.bounty(feature) }
+    })
+  }
+
+  @slots_passed = slot + 1
+}
+
+spec fn Game.is_next_on(self, id: Int) -> Bool {
+  @slots_passed < @bookings.size and @bookings[@slots_passed] == id
+}
+
+spec fn Game.is_up_next(self, id: Int) -> Bool {
+  start = @night.start_of(@slots_passed)
+  every minute in start..=start + 30 { @pictures[id].target.place.is_above_horizon(@night, minute) }
+}
+
+pub fn Game.sell_prints(edit self, id: TargetId) {
+  claim @cash == old @cash + (old self).pictures[id].offer() and @pictures[id].offer() == 0
+
+  pay = @pictures[id].sell_prints()
+  @cash += pay
+  if pay > 0 {
+    @logbook.push(Entry { night_number: @night_number, id, event: :sold_prints, pay })
+  }
+}
+
+pub fn Game.can_buy(self, model: Model) -> Bool { @gear.is_next(model) and model.price <= @cash }
+
+pub fn Game.buy(edit self, model: Model) {
+  claim identical(@pictures, old @pictures)
+  claim if (old self).can_buy(model) {
+    @cash == old @cash - model.price and @gear.fitted(model.part) == model
+  } else {
+    identical(self, old self)
+  }
+
+  if not @can_buy(model) { return }
+  @gear = @gear.upgraded(model)
+  @cash -= model.price
+  @spent += model.price
+}
+
+// The weather is settled by the seed, so the forecast of clear nights is never wrong.
+pub fn Game.clear_night_after(self, night: Night) -> Night {
+  var weather = random.stream(@seed, night.day)
+  Night { day: night.day + 5 + weather.below(8) }
+}
+
+pub fn Game.begin_next_night(edit self) {
+  @night = @clear_night_after(@night)
+  @night_number += 1
+  @bookings = List.filled(@night.slot_count(), none)
+  @slots_passed = 0
+}
