@@ -5,6 +5,9 @@ import ../rules/target { Feature }
 
 pub const aspect = 4.0 / 3.0
 
+// What a plate stores for a color of 1.
+pub const full_level = 512.0
+
 pub type Point = vectors.Vec2<F64>
 
 pub fn point(x: F64, y: F64) -> Point { vectors.vec2(x, y) }
@@ -24,13 +27,13 @@ pub type Plate {
   pub readonly width: Int,
   pub readonly height: Int,
   // Red, green and blue for each pixel, row by row.
-  pub readonly levels: List<F32>,
+  pub readonly levels: List<u16>,
   pub readonly marks: List<Mark> = [],
 }
 
 pub fn Plate.new(width: Int) -> Plate {
   height = width * 3 / 4
-  Plate { width, height, levels: List.filled(width * height * 3, F32(0.0)) }
+  Plate { width, height, levels: List.filled(width * height * 3, u16(0)) }
 }
 
 pub fn Plate.mark(edit self, feature: Feature, at: Point, radius: F64) {
@@ -46,11 +49,15 @@ pub fn Plate.wash(edit self, center: Point, reach: F64, shade: fn(Point) -> Colo
     for column in left..right {
       added = shade(point((F64(column) + 0.5) / scale - aspect, (F64(row) + 0.5) / scale - 1.0))
       at = (row * @width + column) * 3
-      @levels[at] += F32(added.r)
-      @levels[at + 1] += F32(added.g)
-      @levels[at + 2] += F32(added.b)
+      @levels[at] = brightened(@levels[at], added.r)
+      @levels[at + 1] = brightened(@levels[at + 1], added.g)
+      @levels[at + 2] = brightened(@levels[at + 2], added.b)
     }
   }
+}
+
+fn brightened(level: u16, added: F64) -> u16 {
+  u16((F64(level) + added * full_level + 0.5).to_int_clamped(0, 65_535))
 }
 
 fn span(middle: F64, reach: F64, scale: F64, pixels: Int) -> (Int, Int) {

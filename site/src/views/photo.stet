@@ -1,0 +1,51 @@
+// A canvas that shows a target as it looks at some clarity.
+import browser
+import worker
+import ../art/darkroom { Darkroom }
+import ../art/painter
+import ../art/plate { Plate }
+import ../rules/target { Target }
+
+var darkroom = Frozen.of(Darkroom())
+
+data Order { target: Target, width: Int }
+
+// Painting is slow, so each plate is kept, by its target's seed and its width.
+var plates = Map<(u32, Int), Frozen<Plate>>()
+
+pub fn plate_of(target: Target, width: Int) -> Frozen<Plate>? { @plates.get((target.seed, width)) }
+
+action prepare(order: Order) {
+  skip if running for order
+
+  Order { target, width } = order
+  if plate_of(target, width) is not none { return }
+  painted = await worker.run(() => painter.paint(target, width)) else painter.paint(target, width)
+  @plates[(target.seed, width)] = Frozen.of(painted)
+}
+
+fn show(canvas: HTMLCanvasElement, plate: Plate, clarity: F64) {
+  pen = canvas.get_context("2d") else return
+  pixels = Uint8ClampedArray(@darkroom.develop(plate, clarity))
+  pen.put_image_data(ImageData(pixels, plate.width, plate.height), 0, 0)
+}
+
+pub view Photo(target: Target, clarity: F64, width: Int, ...canvas) {
+  var surface: HTMLCanvasElement? = none
+  live is_painted = @plates.has((target.seed, width))
+
+  task develop {
+    restart on @surface is none, @is_painted, target.seed, clarity
+
+    canvas = @surface else return
+    if clarity > 0.0 { prepare(Order { target, width }) }
+
+    // With no light, or until the plate is ready, there's only static.
+    match plate_of(target, width) {
+      some(plate) => show(canvas, plate, clarity)
+      none => show(canvas, Plate(width), 0.0)
+    }
+  }
+
+  <canvas width={width} height={width * 3 / 4} on.mount={@surface = element} ...></canvas>
+}
