@@ -20,17 +20,17 @@ const famous: List<(Kind, Opening)> = [
 const smudges: List<Opening> = [
   Opening { best_day: 245, faintness: 1_500 },
   Opening { best_day: 300, faintness: 2_000 },
-  Opening { best_day: 325, faintness: 2_600, unlocked_by: 3 },
-  Opening { best_day: 5, faintness: 3_400, unlocked_by: 6 },
-  Opening { best_day: 35, faintness: 4_400, unlocked_by: 9 },
-  Opening { best_day: 345, faintness: 5_600, unlocked_by: 12 },
-  Opening { best_day: 85, faintness: 7_000, unlocked_by: 15 },
-  Opening { best_day: 115, faintness: 8_600, unlocked_by: 18 },
-  Opening { best_day: 160, faintness: 10_500, unlocked_by: 21 },
-  Opening { best_day: 195, faintness: 13_000, unlocked_by: 24 },
-  Opening { best_day: 220, faintness: 16_000, unlocked_by: 27 },
-  Opening { best_day: 265, faintness: 20_000, unlocked_by: 30 },
-  Opening { best_day: 300, faintness: 25_000, unlocked_by: 33 },
+  Opening { best_day: 325, faintness: 2_600, unlocked_by: 4 },
+  Opening { best_day: 5, faintness: 3_400, unlocked_by: 8 },
+  Opening { best_day: 35, faintness: 4_400, unlocked_by: 13 },
+  Opening { best_day: 345, faintness: 5_600, unlocked_by: 18 },
+  Opening { best_day: 85, faintness: 7_000, unlocked_by: 23 },
+  Opening { best_day: 105, faintness: 8_600, unlocked_by: 28 },
+  Opening { best_day: 135, faintness: 10_500, unlocked_by: 32 },
+  Opening { best_day: 165, faintness: 13_000, unlocked_by: 36 },
+  Opening { best_day: 190, faintness: 16_000, unlocked_by: 40 },
+  Opening { best_day: 215, faintness: 20_000, unlocked_by: 44 },
+  Opening { best_day: 240, faintness: 25_000, unlocked_by: 47 },
 ]
 
 const smudge_kinds: List<Kind> = [

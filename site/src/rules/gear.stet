@@ -13,15 +13,15 @@ pub table Model | part: Part | rank: Int | rating: Int | price: Int | title: Str
   mirror_15     | :mirror    | 0         | 15          | 0          | "15 cm mirror"
   mirror_20     | :mirror    | 1         | 20          | 150        | "20 cm mirror"
   mirror_30     | :mirror    | 2         | 30          | 700        | "30 cm mirror"
-  mirror_45     | :mirror    | 3         | 45          | 2_400      | "45 cm mirror"
-  mirror_70     | :mirror    | 4         | 70          | 7_000      | "70 cm mirror"
+  mirror_45     | :mirror    | 3         | 45          | 1_800      | "45 cm mirror"
+  mirror_70     | :mirror    | 4         | 70          | 3_500      | "70 cm mirror"
   uncooled      | :camera    | 0         | 60          | 0          | "Secondhand camera"
   fan_cooled    | :camera    | 1         | 30          | 120        | "Fan-cooled camera"
-  peltier       | :camera    | 2         | 12          | 900        | "Peltier camera"
-  cryogenic     | :camera    | 3         | 4           | 4_000      | "Cryogenic camera"
+  peltier       | :camera    | 2         | 12          | 800        | "Peltier camera"
+  cryogenic     | :camera    | 3         | 4           | 2_000      | "Cryogenic camera"
   backyard      | :site      | 0         | 60          | 0          | "Backyard"
   orchard       | :site      | 1         | 25          | 400        | "Old orchard"
-  hilltop       | :site      | 2         | 6           | 3_000      | "Dark hilltop"
+  hilltop       | :site      | 2         | 6           | 1_400      | "Dark hilltop"
 }
 
 pub Model is Json

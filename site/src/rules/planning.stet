@@ -1,0 +1,72 @@
+// Help with dividing a night: booking by the hour, and what the bookings will come to.
+import ./calendar { slot_minutes }
+import ./game { Game, TargetId }
+
+const slots_in_hour = 60 / slot_minutes
+
+// The light that a target would get from each of tonight's slots.
+pub fn outlook(game: Game, id: TargetId) -> List<Size> {
+  List.filled_by(game.bookings.size, slot => game.forecast(id, slot))
+}
+
+// The slots that are still to come and belong to `owner`, or with none, to nobody.
+pub fn slots_of(game: Game, owner: TargetId?) -> List<Int> {
+  var slots = List<Int>()
+  for slot in game.slots_passed..game.bookings.size {
+    if game.bookings[slot] == owner { slots.push(slot) }
+  }
+
+  slots
+}
+
+pub fn has_work_left(game: Game) -> Bool {
+  game.bookings[game.slots_passed..].any(booking => booking is not none)
+}
+
+// The free slots that a target could have, best first.
+pub fn openings(game: Game, id: TargetId) -> List<Int> {
+  worth = outlook(game, id)
+  slots_of(game, none).filter(slot => worth[slot] > 0).sorted_by(slot => -worth[slot])
+}
+
+pub fn add_hour(edit game: Game, id: TargetId) {
+  var slots = openings(game, id)
+  slots.truncate(slots_in_hour)
+  for slot in slots { game.book(id, slot) }
+}
+
+// Gives back the target's worst hour. Of two slots that tie, it's the one that was added later.
+pub fn remove_hour(edit game: Game, id: TargetId) {
+  worth = outlook(game, id)
+  var slots = slots_of(game, id).sorted_by(slot => (worth[slot], -slot))
+  slots.truncate(slots_in_hour)
+  for slot in slots { game.release(slot) }
+}
+
+pub fn fill_night(edit game: Game, id: TargetId) {
+  for slot in openings(game, id) { game.book(id, slot) }
+}
+
+pub fn clear_night(edit game: Game) {
+  for slot in 0..game.bookings.size { game.release(slot) }
+}
+
+// The light that a picture will have at dawn, if the bookings stand.
+pub fn light_by_dawn(game: Game, id: TargetId) -> Size {
+  game.pictures[id].light + slots_of(game, id).sum(slot => game.forecast(id, slot))
+}
+
+// How long it would take to gather some light on nights with this outlook, using the best slots
+// first. It's none if the target doesn't rise.
+pub fn minutes_to_gather(light: Size, outlook: [Size]) -> Int? {
+  worths = outlook.filter(worth => worth > 0).sorted().reversed()
+  if worths.is_empty() { return none }
+  var slots = light / worths.sum() * worths.size, missing: Int = light % worths.sum()
+  for worth in worths {
+    if missing <= 0 { break }
+    missing -= worth
+    slots += 1
+  }
+
+  slots * slot_minutes
+}
