@@ -1,6 +1,7 @@
 // Help with dividing a night: booking by the hour, and what the bookings will come to.
 import ./calendar { slot_minutes }
 import ./game { Game, TargetId }
+import ./target { Feature }
 
 const slots_in_hour = 60 / slot_minutes
 
@@ -43,6 +44,19 @@ pub fn remove_hour(edit game: Game, id: TargetId) {
   for slot in slots { game.release(slot) }
 }
 
+// A run of slots, from either end, to book for a target or to take back from it.
+pub data Sweep { id: TargetId, from: Int, to: Int, is_freeing: Bool }
+
+pub fn Sweep.apply(self, edit game: Game) {
+  for slot in min(@from, @to)..=max(@from, @to) {
+    if not @is_freeing {
+      game.book(@id, slot)
+    } else if game.bookings.get(slot) == some(some(@id)) {
+      game.release(slot)
+    }
+  }
+}
+
 pub fn fill_night(edit game: Game, id: TargetId) {
   for slot in openings(game, id) { game.book(id, slot) }
 }
@@ -69,4 +83,26 @@ pub fn minutes_to_gather(light: Size, outlook: [Size]) -> Int? {
   }
 
   slots * slot_minutes
+}
+
+pub fn rises(game: Game, id: TargetId) -> Bool {
+  game.bookings.size.any_below(slot => game.forecast(id, slot) > 0)
+}
+
+// The targets on the chart. Those that were finished on an earlier night go last, so the order
+// holds still while tonight's features are confirmed.
+pub fn listed(game: Game) -> List<TargetId> {
+  var ids = List<TargetId>()
+  for id in 0..game.pictures.size {
+    if game.is_charted(id) { ids.push(id) }
+  }
+
+  ids.sorted_by(id => game.pictures[id].is_complete() and found_tonight(game, id).is_empty())
+}
+
+pub fn found_tonight(game: Game, id: TargetId) -> List<Feature> {
+  game.logbook.filter_map(entry => match entry.event {
+    :confirmed(feature) if entry.id == id and entry.night_number == game.night_number => feature
+    else => none
+  })
 }

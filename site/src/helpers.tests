@@ -1,0 +1,19 @@
+import json
+import test_tabs { BrowserTab, open_blank_tab }
+import ./rules/game { Game }
+
+// In this sky the first two targets are the Saffron Galaxy and the Hare Nebula. The first night is
+// 8 September, and has 18 slots from 19:30 to 04:30.
+pub fn known_game() -> Game { Game(1) }
+
+pub fn open_game(game: Game) -> BrowserTab {
+  tab = open_blank_tab()
+  tab.store(:local, "observatory", json.encode(game))
+  tab.visit("/")
+  tab.set_frame_rate(4)
+  tab
+}
+
+pub fn saved_game(tab: BrowserTab) -> Game {
+  json.try_decode<Game>(tab.stored(:local, "observatory") else "") else panic("no game is saved")
+}

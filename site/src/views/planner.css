@@ -1,0 +1,42 @@
+.planner { padding: 4px 0 10px; container-type: inline-size }
+
+.line {
+  display: grid;
+  grid-template-columns: 13rem minmax(0, 1fr) 7.4rem;
+  gap: 10px;
+  align-items: center;
+  padding: 3px 12px;
+}
+
+.target.selected { background: #1a2342; box-shadow: inset 3px 0 var(--gold) }
+
+.name { display: grid; grid-template-columns: 48px minmax(0, 1fr); gap: 10px; align-items: center; text-align: start }
+.name :global(canvas) { border-radius: 4px }
+.name span { display: grid; line-height: 1.2 }
+.name strong, .name small { overflow: hidden; text-overflow: ellipsis; white-space: nowrap }
+.name strong { font-weight: 500 }
+.name small { color: var(--muted-foreground); font-size: 0.78rem }
+.name .complete { color: var(--found) }
+
+.stepper { display: flex; align-items: center; justify-content: space-between }
+.booked { color: var(--muted-foreground); font-size: 0.9rem; white-space: nowrap }
+.booked.some { color: var(--gold); font-weight: 600 }
+
+.axis { align-items: end; color: var(--muted-foreground); font-size: 0.78rem }
+.moon-name { text-align: end; line-height: 1 }
+.hours { display: flex; padding-top: 24px }
+.hours span { position: relative; flex: 1; height: 6px; margin-bottom: 2px; background: #080b16 }
+.hours .moonlit { background: rgb(226 232 245 / calc(0.12 + var(--lit) * 0.008)) }
+.hours time { position: absolute; bottom: 8px; translate: -50% 0 }
+
+.absent { display: flex; flex-wrap: wrap; gap: 2px 12px; margin: 10px 12px 0; color: var(--muted-foreground); font-size: 0.85rem }
+.absent button { color: inherit; font-size: inherit }
+
+/* On a narrow screen each strip gets a line of its own, so that a finger can hit a half hour. */
+@container (width < 560px) {
+  .line { grid-template-columns: minmax(0, 1fr) 7.4rem; gap: 4px 10px; padding-block: 6px }
+  .line > :global(:nth-child(2)) { grid-area: 2 / 1 / auto / -1 }
+  .moon-name { text-align: start }
+  .hours { padding-top: 18px }
+  .hours span:first-child time { translate: none }
+}

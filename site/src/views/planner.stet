@@ -1,0 +1,91 @@
+// The chart of the night, which has a row for each target that rises.
+import icons { Icon }
+import ../observatory { select }
+import ../rules/calendar { Night, clock_time }
+import ../rules/game { Game, TargetId }
+import ../rules/moon
+import ../rules/planning
+import ../words
+import ./photo { Photo }
+import ./strip { Strip }
+
+pub view Planner(game: Game) {
+  live rising = planning.listed(game).filter(id => planning.rises(game, id))
+  live absent = planning.listed(game).filter(id => not planning.rises(game, id))
+
+  <section class="planner" aria-label="Tonight's bookings">
+    <div class="line axis" aria-hidden="true">
+      <span class="moon-name">
+        "{moon.phase_name(game.night)}, {moon.percent_lit(game.night)}%"
+      </span>
+      <Hours night={game.night}/>
+    </div>
+    for id in @rising key id { <Row game={game} id={id}/> }
+    if not @absent.is_empty() {
+      <p class="absent">
+        "Below the horizon all night:"
+        for id in @absent key id {
+          picture = game.pictures[id]
+          <button class="link" on.click={select(id)}>
+            "{picture.title()} (best in {words.best_month(picture.target)})"
+          </button>
+        }
+      </p>
+    }
+  </section>
+}
+
+// The clock, over a band that's pale while the Moon is up.
+view Hours(night: Night) {
+  <div class="hours">
+    for slot in 0..night.slot_count() {
+      start = night.start_of(slot)
+      is_moon_up = moon.place(night).is_above_horizon(night, start + 15)
+      <span class.moonlit={is_moon_up} style.--lit={moon.percent_lit(night)}>
+        if start % 120 == 0 { <time>{clock_time(start)}</time> }
+      </span>
+    }
+  </div>
+}
+
+view Row(game: Game, id: TargetId) {
+  live picture = game.pictures[id]
+  live minutes = game.bookings.count(booking => booking == id) * calendar.slot_minutes
+
+  <div class="line target" class.selected={observatory.selected == id}>
+    <button
+      class="plain name"
+      aria-label="Show {@picture.title()}"
+      aria-pressed={observatory.selected == id}
+      on.click={select(id)}
+    >
+      <Photo target={@picture.target} clarity={F64(@picture.clarity_tenths()) / 10.0} width={96}/>
+      <span>
+        <strong>{@picture.title()}</strong>
+        <small class.complete={@picture.is_complete()}>
+          if @picture.is_complete() { "All found" } else { {words.kind_of(@picture)} }
+        </small>
+      </span>
+    </button>
+    <Strip game={game} id={id}/>
+    <div class="stepper">
+      <button
+        class="icon small ghost"
+        aria-label="An hour less on {@picture.title()}"
+        disabled={planning.slots_of(game, id).is_empty()}
+        on.click={observatory.remove_hour(id)}
+      >
+        <Icon name={icons.minus}/>
+      </button>
+      <span class="booked" class.some={@minutes > 0}>{words.hours(@minutes)}</span>
+      <button
+        class="icon small"
+        aria-label="Another hour on {@picture.title()}"
+        disabled={planning.openings(game, id).is_empty()}
+        on.click={observatory.add_hour(id)}
+      >
+        <Icon name={icons.plus}/>
+      </button>
+    </div>
+  </div>
+}

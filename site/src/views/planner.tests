@@ -1,0 +1,69 @@
+import test_tabs { BrowserTab, css }
+import ../helpers { known_game, open_game, saved_game }
+
+with test_tabs
+
+fn strip_of(row: Int) -> Text { css(".target:nth-child({row + 2}) .strip") }
+
+fn point_at_slot(tab: BrowserTab, row: Int, slot: Int) {
+  width = tab.bounding_box(strip_of(row)).width
+  tab.point_at(strip_of(row), width * (F64(slot) + 0.5) / 18.0, 15.0)
+}
+
+fn drag_across(tab: BrowserTab, row: Int, from: Int, to: Int) {
+  point_at_slot(tab, row, from)
+  tab.pointer_down()
+  point_at_slot(tab, row, to)
+  tab.pointer_up()
+}
+
+// A digit for each slot's target, and a dot where it's free.
+fn bookings(tab: BrowserTab) -> Text {
+  saved_game(tab).bookings.map(booking => booking.map(id => "{id}") else ".").join("")
+}
+
+test "the buttons book and free an hour at a time, and a reload keeps the bookings" {
+  tab = open_game(known_game())
+  expect tab.is_disabled("An hour less on Saffron Galaxy")
+  for _ in 0..3 { tab.click("Another hour on Saffron Galaxy") }
+  tab.click("An hour less on Saffron Galaxy")
+  tab.click("Another hour on Hare Nebula")
+  tab.reload()
+  expect tab.texts(css(".booked.some")) == ["2 h", "1 h"]
+  expect tab.count(css(".strip .mine")) == 6
+}
+
+test "a drag books, takes over another target's slots, and frees only its own" {
+  tab = open_game(known_game())
+  drag_across(tab, 0, 12, 5)
+  expect bookings(tab) == ".....00000000....."
+  drag_across(tab, 1, 2, 7)
+  expect bookings(tab) == "..11111100000....."
+  drag_across(tab, 0, 9, 3)
+  expect bookings(tab) == "..111111..000....."
+}
+
+// The Marigold Nebula, in the third row, rises at about 00:11.
+test "a drag across the whole night books only the hours after a target rises" {
+  tab = open_game(known_game())
+  drag_across(tab, 2, 0, 17)
+  expect bookings(tab) == "..........22222222"
+}
+
+test "a touch that turns into a scroll books nothing" {
+  tab = open_game(known_game())
+  tab.finger_down(strip_of(0), 200.0, 15.0)
+  expect tab.count(css(".strip .mine")) == 1
+  tab.cancel_touch()
+  expect tab.count(css(".strip .mine")) == 0 and saved_game(tab).booked_minutes() == 0
+}
+
+test "the chart has the famous targets and two smudges, and gives no smudge away" {
+  tab = open_game(known_game())
+  expect tab.texts(css(".target strong")) == [
+    "Saffron Galaxy", "Hare Nebula", "Marigold Nebula", "Foxglove Galaxy", "Smudge 40", "Smudge 42",
+  ]
+  expect tab.texts(css(".target small"))[3..]
+    == ["Barred spiral galaxy", "Something reddish", "Something reddish"]
+  expect tab.texts(css(".absent button")) == ["Clover Galaxy (best in February)"]
+}
