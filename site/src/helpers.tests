@@ -1,6 +1,6 @@
 import json
 import test_tabs { BrowserTab, open_blank_tab }
-import ./rules/game { Game }
+import ./rules/game { Game, TargetId }
 
 // In this sky the first two targets are the Saffron Galaxy and the Hare Nebula. The first night is
 // 8 September, and has 18 slots from 19:30 to 04:30.
@@ -16,4 +16,10 @@ pub fn open_game(game: Game) -> BrowserTab {
 
 pub fn saved_game(tab: BrowserTab) -> Game {
   json.try_decode<Game>(tab.stored(:local, "observatory") else "") else panic("no game is saved")
+}
+
+// Gives a target some of tonight's slots, and lets the night run to dawn.
+pub fn observe(edit game: Game, id: TargetId, from: Int = 0, to: Int = 24) {
+  for slot in from..to { game.book(id, slot) }
+  while not game.is_dawn() { game.pass_slot() }
 }

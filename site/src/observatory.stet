@@ -12,6 +12,8 @@ pub live game = @saved.value
 var chosen: TargetId = 0
 pub live selected: TargetId = if @game.is_charted(@chosen) { @chosen } else { 0 }
 
+pub live shown_clarity = @game.pictures[@selected].clarity()
+
 pub fn select(id: TargetId) { @chosen = id }
 
 pub fn add_hour(id: TargetId) {
@@ -22,3 +24,5 @@ pub fn add_hour(id: TargetId) {
 pub fn remove_hour(id: TargetId) { @saved.change(it => planning.remove_hour(edit it, id)) }
 
 pub fn sweep(slots: Sweep) { @saved.change(it => slots.apply(edit it)) }
+
+pub fn sell_prints(id: TargetId) { @saved.change(it => it.sell_prints(id)) }

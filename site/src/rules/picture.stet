@@ -19,6 +19,11 @@ pub fn Picture.new(take target: Target) -> Picture { Picture { target } }
 
 pub fn Picture.clarity_tenths(self) -> Int { clarity_tenths(@light, @target.faintness) }
 
+// The same without rounding, for drawing. `coming` is light that hasn't been stacked yet.
+pub fn Picture.clarity(self, coming: F64 = 0.0) -> F64 {
+  ((F64(@light) + coming) / F64(@target.faintness)).sqrt()
+}
+
 pub fn Picture.sigma_tenths(self, feature: Feature) -> Int { @target.sigma_tenths(feature, @light) }
 
 pub fn Picture.is_confirmed(self, feature: Feature) -> Bool {

@@ -3,8 +3,10 @@ import browser
 import worker
 import ../art/darkroom { Darkroom }
 import ../art/painter
-import ../art/plate { Plate }
+import ../art/plate { Mark, Plate }
 import ../rules/target { Target }
+
+pub const full_width = 600
 
 var darkroom = Frozen.of(Darkroom())
 
@@ -13,7 +15,10 @@ data Order { target: Target, width: Int }
 // Painting is slow, so each plate is kept, by its target's seed and its width.
 var plates = Map<(u32, Int), Frozen<Plate>>()
 
-pub fn plate_of(target: Target, width: Int) -> Frozen<Plate>? { @plates.get((target.seed, width)) }
+fn plate_of(target: Target, width: Int) -> Frozen<Plate>? { @plates.get((target.seed, width)) }
+
+// Where the features are in a target's large picture. There are none until it has been painted.
+pub fn marks_of(target: Target) -> List<Mark> { plate_of(target, full_width)?.marks else [] }
 
 action prepare(order: Order) {
   skip if running for order

@@ -59,7 +59,7 @@ view Row(game: Game, id: TargetId) {
       aria-pressed={observatory.selected == id}
       on.click={select(id)}
     >
-      <Photo target={@picture.target} clarity={F64(@picture.clarity_tenths()) / 10.0} width={96}/>
+      <Photo target={@picture.target} clarity={@picture.clarity()} width={96}/>
       <span>
         <strong>{@picture.title()}</strong>
         <small class.complete={@picture.is_complete()}>

@@ -1,0 +1,182 @@
+// One target's picture, with what has been found in it and what its prints will fetch.
+import icons { Icon }
+import ../art/plate { Mark }
+import ../observatory
+import ../rules/game { Game, TargetId }
+import ../rules/light
+import ../rules/picture { Picture }
+import ../rules/planning
+import ../rules/target { Edition, Feature, confidence }
+import ../words
+import ./photo { Photo, full_width }
+
+// What tonight holds for a picture.
+data Prospect { light_by_dawn: Size, outlook: List<Size> }
+
+pub view Stack(game: Game, id: TargetId) {
+  var shows_labels = false
+  live picture = game.pictures[id]
+  live prospect = Prospect {
+    light_by_dawn: planning.light_by_dawn(game, id),
+    outlook: planning.outlook(game, id),
+  }
+
+  live labeled = if @shows_labels {
+    @picture.target.features.filter(feature => @picture.is_confirmed(feature))
+  } else {
+    planning.found_tonight(game, id)
+  }
+
+  <section class="panel stack-panel" aria-label="Picture">
+    <div class="frame">
+      <Photo
+        target={@picture.target}
+        clarity={observatory.shown_clarity}
+        width={full_width}
+        id="picture"
+        role="img"
+        aria-label="{@picture.title()}, at a clarity of {words.tenths(@picture.clarity_tenths())}"
+      />
+      for mark in photo.marks_of(@picture.target) key mark.feature {
+        if mark.feature != :body and @labeled.has(mark.feature) { <Circle mark={mark}/> }
+      }
+      <hgroup>
+        <h2>{@picture.title()}</h2>
+        <p>"{words.kind_of(@picture)} · best in {words.best_month(@picture.target)}"</p>
+      </hgroup>
+      if @picture.confirmed_count() > 1 {
+        <label class="labels">
+          <input type="checkbox" role="switch" checked={edit @shows_labels}/>
+          "Labels"
+        </label>
+      }
+      if @picture.light == 0 and observatory.shown_clarity == 0.0 {
+        <p class="static">"Nothing but static, so far"</p>
+      }
+    </div>
+    <Figures picture={@picture} prospect={@prospect}/>
+    <Features picture={@picture} prospect={@prospect}/>
+    <Prints picture={@picture} on.sell={observatory.sell_prints(id)}/>
+  </section>
+}
+
+view Circle(mark: Mark) {
+  <div
+    class="circle"
+    style.left="{50.0 + 50.0 * mark.at.x / plate.aspect}%"
+    style.top="{50.0 + 50.0 * mark.at.y}%"
+    style.height="{100.0 * mark.radius}%"
+  >
+    <span>{mark.feature.title}</span>
+  </div>
+}
+
+view Figures(picture: Picture, prospect: Prospect) {
+  live by_dawn = light.clarity_tenths(prospect.light_by_dawn, picture.target.faintness)
+
+  // Twice the clarity is four times the light, of which one part is already in hand.
+  live to_double = planning.minutes_to_gather(3 * picture.light, prospect.outlook)
+
+  <dl class="figures">
+    <div><dt>"Exposed for"</dt><dd>{words.hours(picture.minutes)}</dd></div>
+    <div>
+      <dt>"Clarity"</dt>
+      <dd>
+        {words.tenths(picture.clarity_tenths())}
+        if prospect.light_by_dawn > picture.light { <em>" → {words.tenths(@by_dawn)}"</em> }
+      </dd>
+    </div>
+    <div>
+      <dt>"To double it"</dt>
+      <dd>
+        match @to_double {
+          none => "Not up tonight"
+          some(0) => "–"
+          some(minutes) => "{words.hours(minutes)} more"
+        }
+      </dd>
+    </div>
+  </dl>
+}
+
+view Features(picture: Picture, prospect: Prospect) {
+  live listed = picture.target.features.filter(it => it == :body or picture.is_suspected(it))
+
+  <div class="features">
+    <h3>"Features" <small>"Each pays once, at {confidence}σ confidence"</small></h3>
+    <ul>
+      for feature in @listed key feature {
+        <FeatureRow picture={picture} feature={feature} prospect={prospect}/>
+      }
+    </ul>
+    if not picture.is_identified() {
+      <p>"It could be a marvel, or nothing at all. There's one way to find out."</p>
+    } else if @listed.size < picture.target.features.size {
+      <p>"Something fainter is still hiding in the noise."</p>
+    } else if picture.is_complete() {
+      <p>"There's nothing more to find here."</p>
+    }
+  </div>
+}
+
+view FeatureRow(picture: Picture, feature: Feature, prospect: Prospect) {
+  live sigma = picture.sigma_tenths(feature)
+  live sigma_by_dawn = picture.target.sigma_tenths(feature, prospect.light_by_dawn)
+
+  <li class.confirmed={picture.is_confirmed(feature)}>
+    <span class="feature">
+      if picture.is_identified() { {feature.title} } else { "What is it?" }
+    </span>
+    <span class="meter" aria-hidden="true">
+      <i class="planned" style.width="{percent_sure(@sigma_by_dawn)}%"></i>
+      <i style.width="{percent_sure(@sigma)}%"></i>
+    </span>
+    <span class="sigma">"{words.tenths(@sigma)}σ"</span>
+    <span class="when" class.soon={@sigma < 10 * confidence <= @sigma_by_dawn}>
+      {wait_for(picture, feature, prospect)}
+    </span>
+    <span class="pay">{words.dollars(picture.target.bounty(feature))}</span>
+  </li>
+}
+
+fn percent_sure(sigma_tenths: Int) -> Int { min(sigma_tenths * 10 / confidence, 100) }
+
+fn wait_for(picture: Picture, feature: Feature, prospect: Prospect) -> Text {
+  needed = picture.target.light_for(feature.clarity)
+  if picture.light >= needed { return "Paid" }
+  if prospect.light_by_dawn >= needed { return "By dawn" }
+  minutes =
+    planning.minutes_to_gather(needed - picture.light, prospect.outlook) else return "Not up"
+  "Needs {words.hours(minutes)}"
+}
+
+view Prints(picture: Picture, on.sell) {
+  <div class="prints">
+    <h3>"Prints" <small>"Each edition sells once, at its clarity"</small></h3>
+    <button
+      class="small"
+      class.primary={picture.offer() > 0}
+      disabled={picture.offer() == 0}
+      on.click={on.sell()}
+    >
+      if picture.offer() > 0 { "Sell for {words.dollars(picture.offer())}" } else { "None ready" }
+    </button>
+    <ol>
+      for edition in Edition.all {
+        <li class.sold={picture.is_sold(edition)} class.ready={picture.is_for_sale(edition)}>
+          <small>"{edition.title} · {edition.clarity}"</small>
+          <strong>
+            if picture.is_sold(edition) {
+              <Icon name={icons.check}/>
+              "Sold"
+            } else if picture.is_identified() {
+              {words.dollars(picture.target.price(edition))}
+            } else {
+              "?"
+            }
+          </strong>
+        </li>
+      }
+    </ol>
+  </div>
+}

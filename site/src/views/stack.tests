@@ -1,0 +1,94 @@
+import test_tabs { BrowserTab, css, wait }
+import ../helpers { known_game, observe, open_game, saved_game }
+
+with test_tabs
+
+// The galaxy is 56 degrees up at its best, so each of the three best slots gives it 17,437 of
+// light, which is 225 × 93 × 100 / 120. Its faintness is 300.
+fn after_best_hour() -> Game {
+  var game = known_game()
+  observe(edit game, 0, from: 11, to: 13)
+  game
+}
+
+fn column(tab: BrowserTab, name: Str) -> List<Text> { tab.texts(css(".features .{name}")) }
+
+test "a booked hour is forecast, feature by feature" {
+  tab = open_game(known_game())
+  expect tab.is_visible("Nothing but static, so far")
+
+  // The dust lanes take 120,000 of light, and the seven best slots give 120,748. The companion
+  // takes 480,000, which is the whole night's 256,477 and 14 slots more.
+  expect column(tab, "when")
+    == ["Needs ½ h", "Needs 1½ h", "Needs 3½ h", "Needs 7½ h", "Needs 16 h"]
+  tab.click("Another hour on Saffron Galaxy")
+
+  // The square root of 34,874 / 300 is 10.78.
+  expect tab.texts(css(".figures dd")) == ["0 h", "0.0 → 10.7", "–"]
+  expect column(tab, "when")[..2] == ["By dawn", "Needs 1½ h"]
+}
+
+test "after an hour, each feature shows its confidence, and doubling takes over three more" {
+  set_time_limit(60s)
+  tab = open_game(after_best_hour())
+  expect tab.texts(css(".figures dd")) == ["1 h", "10.7", "3½ h more"]
+
+  // Each is 5 × 10.78 over the clarity that the feature takes, which is 6, 13, 20, 28 or 40.
+  expect column(tab, "sigma") == ["8.9σ", "4.1σ", "2.6σ", "1.9σ", "1.3σ"]
+  expect column(tab, "pay") == ["$10", "$36", "$52", "$72", "$124"]
+  expect column(tab, "when")[..2] == ["Paid", "Needs ½ h"]
+}
+
+test "a print is sold once" {
+  set_time_limit(60s)
+  tab = open_game(after_best_hour())
+  expect tab.texts(css(".prints strong")) == ["$12", "$24", "$49", "$99", "$199"]
+  tab.double_click("Sell for $12")
+  expect tab.is_disabled("None ready") and tab.texts(css(".prints .sold strong")) == ["Sold"]
+  expect saved_game(tab).cash == 10 + 12
+}
+
+test "a smudge keeps its name, its features and its prices to itself" {
+  tab = open_game(known_game())
+  tab.click("Show Smudge 40")
+  expect column(tab, "feature") == ["What is it?"]
+  expect tab.texts(css(".prints strong")).all(price => price == "?")
+  expect not tab.screen().contains("Anchor")
+}
+
+test "an identified smudge lists only what has been hinted at" {
+  set_time_limit(60s)
+  var game = known_game()
+  observe(edit game, 5, from: 7, to: 11)
+  tab = open_game(game)
+  tab.click("Show Anchor Nebula")
+  expect column(tab, "feature") == ["Main body", "Shell of gas"]
+  expect tab.is_visible("Something fainter is still hiding in the noise.")
+}
+
+// The average of red, green and blue over a few pixels, at a share of the way across and down.
+fn brightness(tab: BrowserTab, across: F64, down: F64) -> Int {
+  frame = tab.bounding_box(css("#picture"))
+  var total = 0
+  for step in -6..6 {
+    seen = tab.color_at(css("#picture"), frame.width * across + F64(step), frame.height * down)
+    total += seen.r + seen.g + seen.b
+  }
+
+  total / 36
+}
+
+test "the galaxy is drawn from its own light, and its finds are circled" {
+  set_time_limit(60s)
+  var game = known_game()
+  observe(edit game, 0)
+  tab = open_game(game)
+  wait(1s)
+  expect brightness(tab, 0.5, 0.5) > 150 and brightness(tab, 0.9, 0.5) < 60
+  expect tab.texts(css(".circle")) == ["Spiral arms", "Dust lanes", "Newborn stars"]
+
+  // The nebula has had no light, so its bright heart doesn't show.
+  tab.click("Show Hare Nebula")
+  wait(1s)
+  expect brightness(tab, 0.5, 0.5) < 100 and tab.count(css(".circle")) == 0
+}
