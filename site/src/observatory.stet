@@ -1,10 +1,22 @@
 // The game that's being played, which is saved in the browser after every change.
 import storage
+import widgets/toasts
+import ./rules/calendar { slot_minutes }
 import ./rules/game { Game, TargetId }
 import ./rules/planning { Sweep }
+import ./words
+
+// How long a half hour takes to watch, in milliseconds.
+const exposing_time = 650.0
+const idle_time = 130.0
+
+// Developing a picture is slow, so it's redrawn only this often in a slot.
+const redraws_in_slot = 10.0
 
 var first_game = Game(u32(Random.below(1 << 32)))
-live saved = storage.slot("observatory", @first_game)
+
+// If another tab takes over the game, this one stops, so that they don't both run the night.
+live saved = storage.slot("observatory", @first_game, on.outside_change: pause())
 
 pub live game = @saved.value
 
@@ -12,7 +24,25 @@ pub live game = @saved.value
 var chosen: TargetId = 0
 pub live selected: TargetId = if @game.is_charted(@chosen) { @chosen } else { 0 }
 
-pub live shown_clarity = @game.pictures[@selected].clarity()
+pub var is_running = false
+
+// How much of the next slot has gone by on the screen. It counts in the game only when it's over.
+var slot_progress = 0.0
+
+// The target that has the next slot.
+pub live pointing_at: TargetId? = @game.bookings.get(@game.slots_passed) else none
+
+pub live minute = F64(@game.night.start_of(@game.slots_passed)) + @slot_progress * F64(slot_minutes)
+
+live arriving_light = if @pointing_at == @selected {
+  @game.forecast(@selected, @game.slots_passed)
+} else {
+  0
+}
+
+pub live shown_clarity = @game.pictures[@selected].clarity(
+  coming: F64(@arriving_light) * (@slot_progress * redraws_in_slot).floor() / redraws_in_slot
+)
 
 pub fn select(id: TargetId) { @chosen = id }
 
@@ -25,4 +55,78 @@ pub fn remove_hour(id: TargetId) { @saved.change(it => planning.remove_hour(edit
 
 pub fn sweep(slots: Sweep) { @saved.change(it => slots.apply(edit it)) }
 
+pub fn fill_night(id: TargetId) { @saved.change(it => planning.fill_night(edit it, id)) }
+
+pub fn clear_night() { @saved.change(it => planning.clear_night(edit it)) }
+
 pub fn sell_prints(id: TargetId) { @saved.change(it => it.sell_prints(id)) }
+
+pub fn sell_all_prints() {
+  @saved.change(it => for id in 0..it.pictures.size { it.sell_prints(id) })
+}
+
+// Starts or pauses the night, or at dawn goes on to the next.
+pub fn proceed() {
+  if @is_running {
+    pause()
+  } else if @game.is_dawn() {
+    begin_next_night()
+  } else {
+    @is_running = planning.has_work_left(@game)
+  }
+}
+
+pub fn pause() {
+  @is_running = false
+  @slot_progress = 0.0
+}
+
+pub fn skip_to_dawn() {
+  pause()
+  if @game.bookings[@game.slots_passed..].last_where(it => it is not none) is some(some(last)) {
+    select(last)
+  }
+
+  before = copy @game
+  @saved.change(it => while not it.is_dawn() { it.pass_slot() })
+  announce(before)
+}
+
+pub fn begin_next_night() {
+  pause()
+  @saved.change(it => it.begin_next_night())
+}
+
+task run_night {
+  run while @is_running
+
+  var followed: TargetId? = none
+  while not @game.is_dawn() {
+    // The picture follows the telescope to each new target, after a last look at the old one.
+    if @pointing_at is some(id) and followed != id {
+      if followed is not none { await sleep(700ms) }
+      select(id)
+      followed = id
+    }
+
+    await watch_slot(if @pointing_at is none { idle_time } else { exposing_time })
+    before = copy @game
+    @saved.change(it => it.pass_slot())
+    @slot_progress = 0.0
+    announce(before)
+  }
+
+  pause()
+}
+
+fn watch_slot(milliseconds: F64) {
+  began = await Window.next_frame()
+  while @slot_progress < 1.0 {
+    now = await Window.next_frame()
+    @slot_progress = min((now - began) / milliseconds, 1.0)
+  }
+}
+
+fn announce(before: Game) {
+  for line in words.news(before, @game) { toasts.show(line, kind: :success) }
+}

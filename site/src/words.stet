@@ -1,5 +1,6 @@
 // How figures and targets are put into words.
 import ./rules/calendar { month_of }
+import ./rules/game { Game }
 import ./rules/picture { Picture }
 import ./rules/target { Target }
 
@@ -28,3 +29,27 @@ pub fn best_month(target: Target) -> Str {
 
 expect [0, 30, 60, 150].map(hours) == ["0 h", "½ h", "1 h", "2½ h"]
 expect dollars(1_800) == "$1,800" and tenths(49) == "4.9" and tenths(5) == "0.5"
+
+// What has been found since an earlier moment of the game, in a sentence for each target.
+pub fn news(before: Game, after: Game) -> List<Text> {
+  var lines = List<Text>()
+  for id, picture in after.pictures {
+    earlier = before.pictures.get(id) else continue
+    if picture.confirmed_count() > earlier.confirmed_count() { lines.push(finds(earlier, picture)) }
+    if after.is_charted(id) and not before.is_charted(id) {
+      lines.push("The astronomy club tips you off about {picture.title()}.")
+    }
+  }
+
+  lines
+}
+
+fn finds(before: Picture, after: Picture) -> Text {
+  pay = dollars(after.bounties() - before.bounties())
+  if not before.is_identified() {
+    return "{before.title()} is the {after.title()}: {after.target.kind.title.lower_ascii()}. +{pay}"
+  }
+
+  found = after.target.features.filter(it => after.is_confirmed(it) and not before.is_confirmed(it))
+  "{after.title()}: {found.map(it => it.title.lower_ascii()).join(", ")} confirmed. +{pay}"
+}

@@ -1,0 +1,100 @@
+// The bar that says how the night stands, and offers what to do next.
+import icons { Icon }
+import ../observatory
+import ../rules/calendar { clock_time }
+import ../rules/game { Game }
+import ../rules/planning
+import ../words
+
+pub view Controls(game: Game) {
+  live selected = game.pictures[observatory.selected]
+  live offer = game.pictures.sum(picture => picture.offer())
+
+  <div class="controls">
+    <p role="status">
+      <strong>{headline(game, observatory.is_running)}</strong>
+      <small>{detail(game, observatory.is_running)}</small>
+    </p>
+    <div class="buttons">
+      if observatory.is_running {
+        <button class="ghost" on.click={observatory.skip_to_dawn()}>
+          <Icon name={icons.fast_forward}/>
+          "Skip to dawn"
+        </button>
+      } else if game.is_dawn() {
+        if @offer > 0 {
+          <button on.click={observatory.sell_all_prints()}>
+            "Sell all prints for {words.dollars(@offer)}"
+          </button>
+        }
+      } else {
+        if planning.has_work_left(game) {
+          <button class="ghost" on.click={observatory.clear_night()}>"Clear"</button>
+        } else {
+          <button class="ghost" on.click={observatory.begin_next_night()}>"Sleep instead"</button>
+        }
+        <button
+          disabled={planning.openings(game, observatory.selected).is_empty()}
+          data-tip="Give every free half hour to {@selected.title()}"
+          on.click={observatory.fill_night(observatory.selected)}
+        >
+          "Fill the night"
+        </button>
+      }
+      <MainButton game={game}/>
+    </div>
+  </div>
+}
+
+// It's one element all night, so that it keeps the keyboard's focus.
+view MainButton(game: Game) {
+  live is_idle = not observatory.is_running and not game.is_dawn()
+
+  <button
+    class="primary"
+    disabled={@is_idle and not planning.has_work_left(game)}
+    on.click={observatory.proceed()}
+  >
+    if observatory.is_running {
+      <Icon name={icons.pause}/>
+      "Pause"
+    } else if game.is_dawn() {
+      <Icon name={icons.moon_star}/>
+      "Next clear night"
+    } else {
+      <Icon name={icons.telescope}/>
+      if game.slots_passed == 0 { "Start observing" } else { "Carry on" }
+    }
+  </button>
+}
+
+fn headline(game: Game, is_running: Bool) -> Text {
+  if game.is_dawn() { return "Dawn" }
+  if is_running { return "Observing" }
+  if game.slots_passed > 0 {
+    return "Paused at {clock_time(game.night.start_of(game.slots_passed))}"
+  }
+
+  "{words.hours(game.booked_minutes())} of {words.hours(game.night.dark_minutes())} booked"
+}
+
+fn detail(game: Game, is_running: Bool) -> Text {
+  if game.is_dawn() { return dawn_report(game) }
+  if is_running {
+    id = observatory.pointing_at else return "The telescope is idle."
+    return "On {game.pictures[id].title()}"
+  }
+
+  if not planning.has_work_left(game) { return "Press + or drag along a row to book time." }
+  free = planning.slots_of(game, none).size * calendar.slot_minutes
+  if free == 0 { "Every dark hour is spoken for." } else { "{words.hours(free)} would go unused." }
+}
+
+fn dawn_report(game: Game) -> Text {
+  finds = game.logbook.filter(entry => {
+    entry.night_number == game.night_number and entry.event is :confirmed(_)
+  })
+
+  if finds.is_empty() { return "Nothing new, but every exposure is kept." }
+  "{finds.size.with_noun("discovery", "discoveries")} paid {words.dollars(finds.sum(it => it.pay))}."
+}

@@ -1,0 +1,95 @@
+import test_tabs { BrowserTab, becomes_true, css, open_tab, wait }
+import ../helpers { known_game, observe, open_game, saved_game }
+
+with test_tabs
+
+fn status(tab: BrowserTab) -> List<Text> { tab.texts(css(".controls p > *")) }
+
+fn standing(tab: BrowserTab) -> List<Text> { tab.texts(css(".standing dd")) }
+
+test "a night is booked, watched until dawn, paid for, and followed by another" {
+  set_time_limit(120s)
+  tab = open_game(known_game())
+  expect tab.is_disabled("Start observing")
+  tab.click("Another hour on Saffron Galaxy")
+  expect status(tab) == ["1 h of 9 h booked", "8 h would go unused."]
+  tab.click("Show Hare Nebula")
+  tab.click("Start observing")
+  expect status(tab) == ["Observing", "The telescope is idle."]
+  expect becomes_true(20s, () => tab.is_visible("Saffron Galaxy: main body confirmed. +$10"))
+  expect becomes_true(20s, () => tab.is_visible("Dawn"))
+
+  // The picture has followed the telescope.
+  expect tab.texts(css(".figures dd"))[..2] == ["1 h", "10.7"]
+  expect status(tab) == ["Dawn", "1 discovery paid $10."] and standing(tab) == ["1", "$10"]
+  tab.click("Sell all prints for $12")
+  tab.click("Next clear night")
+  expect standing(tab) == ["1", "$22"] and saved_game(tab).night_number == 2
+  expect tab.count(css(".strip .mine")) == 0
+}
+
+test "a pause or a reload stops the clock, and nothing is lost or paid twice" {
+  set_time_limit(120s)
+  tab = open_game(known_game())
+  tab.click("Fill the night")
+  expect status(tab) == ["9 h of 9 h booked", "Every dark hour is spoken for."]
+  tab.click("Start observing")
+  expect becomes_true(10s, () => saved_game(tab).slots_passed == 3)
+  tab.click("Pause")
+  wait(5s)
+  expect status(tab)[0] == "Paused at 21:00"
+  tab.click("Carry on")
+  expect becomes_true(10s, () => saved_game(tab).slots_passed == 4)
+  tab.reload()
+  expect status(tab)[0] == "Paused at 21:30"
+  tab.click("Carry on")
+  tab.click("Skip to dawn")
+
+  var unbroken = known_game()
+  observe(edit unbroken, 0)
+  expect saved_game(tab) == unbroken and standing(tab) == ["4", "$170"]
+  expect tab.is_visible("The astronomy club tips you off about Smudge 49.")
+}
+
+test "the rest of a paused night can be given to another target, but not the hours that are gone" {
+  set_time_limit(120s)
+  var game = known_game()
+  for slot in 0..18 { game.book(0, slot) }
+  for _ in 0..4 { game.pass_slot() }
+  tab = open_game(game)
+  tab.click("Clear")
+  expect tab.is_disabled("Carry on")
+  tab.click("Show Smudge 42")
+  tab.click("Fill the night")
+  expect tab.texts(css(".booked.some")) == ["2 h", "7 h"]
+  tab.click("Carry on")
+  tab.click("Skip to dawn")
+  expect tab.is_visible("Smudge 42 is the Kettle Nebula: emission nebula. +$15")
+}
+
+test "a double click at dawn doesn't skip a night or start one" {
+  var game = known_game()
+  observe(edit game, 0, to: 0)
+  tab = open_game(game)
+  expect status(tab) == ["Dawn", "Nothing new, but every exposure is kept."]
+  tab.double_click("Next clear night")
+  expect saved_game(tab).night_number == 2
+  tab.click("Sleep instead")
+  expect saved_game(tab).night_number == 3
+}
+
+test "two tabs that run the same night use each half hour once" {
+  set_time_limit(120s)
+  first = open_game(known_game())
+  first.click("Fill the night")
+  second = open_tab("/")
+  second.set_frame_rate(4)
+  first.click("Start observing")
+  second.click("Start observing")
+  wait(3s)
+  expect first.is_visible("Pause") != second.is_visible("Pause")
+  (if first.is_visible("Pause") { first } else { second }).click("Skip to dawn")
+  wait(1s)
+  expect standing(first) == ["4", "$170"] and standing(second) == ["4", "$170"]
+  expect saved_game(first).pictures[0].minutes == 9 * 60
+}
