@@ -2,10 +2,13 @@
 
 @palette { color: #f0c36d; gray: cool }
 
-:root {
+html.dark {
   --background: #080b16;
   --card: #10162a;
   --popover: #151c34;
+  --secondary: #232c4c;
+  --muted: #1a2240;
+  --accent: #283358;
   --border: #242d4a;
   --foreground: #e9ecf6;
   --muted-foreground: #9ba6c6;
@@ -19,7 +22,7 @@
 
 :root:has(:modal) { overflow: hidden }
 
-h1, h2, h3 { font-weight: 500; letter-spacing: 0 }
+h1, h2, h3 { font-family: var(--font-heading); font-weight: 500; letter-spacing: 0 }
 
 canvas { display: block; width: 100%; height: auto }
 

@@ -2,6 +2,7 @@ import widgets/toasts
 import widgets/tooltips
 import ./observatory
 import ./views/controls { Controls }
+import ./views/panorama { Panorama }
 import ./views/planner { Planner }
 import ./views/stack { Stack }
 import ./words
@@ -29,6 +30,7 @@ view Tonight() {
   <div class="tonight">
     <Stack game={observatory.game} id={observatory.selected}/>
     <div class="panel">
+      <Panorama game={observatory.game} minute={observatory.shown_minute}/>
       <Controls game={observatory.game}/>
       <Planner game={observatory.game}/>
     </div>

@@ -32,7 +32,16 @@ var slot_progress = 0.0
 // The target that has the next slot.
 pub live pointing_at: TargetId? = @game.bookings.get(@game.slots_passed) else none
 
-pub live minute = F64(@game.night.start_of(@game.slots_passed)) + @slot_progress * F64(slot_minutes)
+// While the night isn't running, the sky shows the slot that the pointer is over.
+var previewed_slot: Int? = none
+
+live shown_slot = if @previewed_slot is some(slot) and not @is_running {
+  F64(min(slot, @game.bookings.size - 1)) + 0.5
+} else {
+  F64(@game.slots_passed) + @slot_progress
+}
+
+pub live shown_minute = F64(@game.night.dusk()) + @shown_slot * F64(slot_minutes)
 
 live arriving_light = if @pointing_at == @selected {
   @game.forecast(@selected, @game.slots_passed)
@@ -45,6 +54,8 @@ pub live shown_clarity = @game.pictures[@selected].clarity(
 )
 
 pub fn select(id: TargetId) { @chosen = id }
+
+pub fn preview(slot: Int?) { @previewed_slot = slot }
 
 pub fn add_hour(id: TargetId) {
   select(id)

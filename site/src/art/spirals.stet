@@ -26,7 +26,7 @@ pub fn paint_spiral(edit plate: Plate, edit brush: Brush, has_bar: Bool) {
   paint_disc(edit plate, edit brush, spiral)
   plate.mark(:bar, disc.center, 0.3)
   plate.mark(:arms, spiral.on_arm(0.68, 0.0), 0.17)
-  plate.mark(:dust_lanes, spiral.on_arm(0.4, pi + 0.3), 0.1)
+  plate.mark(:dust_lanes, spiral.on_arm(0.5, pi + 0.3), 0.1)
   paint_nursery(edit plate, edit brush, spiral.on_arm(0.8, pi))
 }
 

@@ -1,7 +1,6 @@
 // Help with dividing a night: booking by the hour, and what the bookings will come to.
 import ./calendar { slot_minutes }
 import ./game { Game, TargetId }
-import ./target { Feature }
 
 const slots_in_hour = 60 / slot_minutes
 
@@ -97,12 +96,11 @@ pub fn listed(game: Game) -> List<TargetId> {
     if game.is_charted(id) { ids.push(id) }
   }
 
-  ids.sorted_by(id => game.pictures[id].is_complete() and found_tonight(game, id).is_empty())
+  ids.sorted_by(id => game.pictures[id].is_complete() and not has_news(game, id))
 }
 
-pub fn found_tonight(game: Game, id: TargetId) -> List<Feature> {
-  game.logbook.filter_map(entry => match entry.event {
-    :confirmed(feature) if entry.id == id and entry.night_number == game.night_number => feature
-    else => none
+fn has_news(game: Game, id: TargetId) -> Bool {
+  game.logbook.any(entry => {
+    entry.id == id and entry.night_number == game.night_number and entry.event is :confirmed(_)
   })
 }

@@ -13,6 +13,8 @@ hgroup p { margin: 0; color: #ccd3e8; font-size: 0.85rem }
 .circle { position: absolute; aspect-ratio: 1; translate: -50% -50%; border: 1px solid #7fdcb4b0; border-radius: 50%; pointer-events: none }
 .circle span { position: absolute; top: 100%; left: 50%; translate: -50% 2px; padding: 0 5px; border-radius: 4px; background: #000a; color: var(--found); font-size: 0.74rem; white-space: nowrap }
 
+.circle.upper span { top: auto; bottom: 100%; translate: -50% -2px }
+
 @media (prefers-reduced-motion: no-preference) {
   .circle { animation: close-in 0.6s ease-out }
   .meter i { transition: width 0.4s }

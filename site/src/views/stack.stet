@@ -14,17 +14,11 @@ import ./photo { Photo, full_width }
 data Prospect { light_by_dawn: Size, outlook: List<Size> }
 
 pub view Stack(game: Game, id: TargetId) {
-  var shows_labels = false
+  var shows_labels = true
   live picture = game.pictures[id]
   live prospect = Prospect {
     light_by_dawn: planning.light_by_dawn(game, id),
     outlook: planning.outlook(game, id),
-  }
-
-  live labeled = if @shows_labels {
-    @picture.target.features.filter(feature => @picture.is_confirmed(feature))
-  } else {
-    planning.found_tonight(game, id)
   }
 
   <section class="panel stack-panel" aria-label="Picture">
@@ -38,7 +32,7 @@ pub view Stack(game: Game, id: TargetId) {
         aria-label="{@picture.title()}, at a clarity of {words.tenths(@picture.clarity_tenths())}"
       />
       for mark in photo.marks_of(@picture.target) key mark.feature {
-        if mark.feature != :body and @labeled.has(mark.feature) { <Circle mark={mark}/> }
+        if @shows_labels and is_labeled(@picture, mark.feature) { <Circle mark={mark}/> }
       }
       <hgroup>
         <h2>{@picture.title()}</h2>
@@ -60,9 +54,14 @@ pub view Stack(game: Game, id: TargetId) {
   </section>
 }
 
+fn is_labeled(picture: Picture, feature: Feature) -> Bool {
+  feature != :body and picture.target.features.has(feature) and picture.is_confirmed(feature)
+}
+
 view Circle(mark: Mark) {
   <div
     class="circle"
+    class.upper={mark.at.y < -0.1}
     style.left="{50.0 + 50.0 * mark.at.x / plate.aspect}%"
     style.top="{50.0 + 50.0 * mark.at.y}%"
     style.height="{100.0 * mark.radius}%"

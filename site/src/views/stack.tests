@@ -87,6 +87,10 @@ test "the galaxy is drawn from its own light, and its finds are circled" {
   expect brightness(tab, 0.5, 0.5) > 150 and brightness(tab, 0.9, 0.5) < 60
   expect tab.texts(css(".circle")) == ["Spiral arms", "Dust lanes", "Newborn stars"]
 
+  tab.click("Labels")
+  expect tab.count(css(".circle")) == 0
+  tab.click("Labels")
+
   // The nebula has had no light, so its bright heart doesn't show.
   tab.click("Show Hare Nebula")
   wait(1s)

@@ -23,6 +23,12 @@ pub view Strip(game: Game, id: TargetId) {
     @drag = Sweep { id, from: slot, to: slot, is_freeing: game.bookings[slot] == id }
   }
 
+  fn follow(event: PointerEvent) {
+    slot = slot_at(event)
+    observatory.preview(slot)
+    if edit @drag is some(drag) { drag.to = slot }
+  }
+
   fn finish() {
     finished = @drag else return
     @drag = none
@@ -33,7 +39,8 @@ pub view Strip(game: Game, id: TargetId) {
     class="strip"
     aria-hidden="true"
     on.pointerdown={begin(event)}
-    on.pointermove={if edit @drag is some(drag) { drag.to = slot_at(event) }}
+    on.pointermove={follow(event)}
+    on.pointerleave={observatory.preview(none)}
     on.pointerup={finish()}
     on.pointercancel={@drag = none}
   >

@@ -1,0 +1,45 @@
+import test_tabs { BrowserTab, css }
+import ../helpers { known_game, open_game }
+
+with test_tabs
+
+const canvas = ".panorama canvas"
+
+// Where the chosen target's marker is, as shares of the way across and down the panorama.
+fn marker_at(tab: BrowserTab) -> (F64, F64) {
+  (frame, marker) = (tab.bounding_box(css(canvas)), tab.bounding_box(css(".marker.selected")))
+  (
+    (marker.x + marker.width / 2.0 - frame.x) / frame.width,
+    (marker.y + marker.height / 2.0 - frame.y) / frame.height,
+  )
+}
+
+test "the sky shows the date and the time, and only the targets that are up" {
+  tab = open_game(known_game())
+  expect tab.texts(css(".panorama small, .panorama time")) == ["8 September, year 1", "19:30"]
+  expect tab.count(css(".marker")) == 5
+  tab.click("Show Marigold Nebula")
+  expect tab.count(css(".marker.selected")) == 0
+}
+
+// The galaxy is due south at 01:43, when it's 56 degrees up. The horizon is 0.8 of the way down.
+test "pointing at a half hour turns the sky to it" {
+  tab = open_game(known_game())
+  expect marker_at(tab).0 < 0.25
+  strip = css(".target.selected .strip")
+  tab.point_at(strip, tab.bounding_box(strip).width * 12.5 / 18.0, 10.0)
+  expect tab.texts(css(".panorama time")) == ["01:45"]
+  (across, down) = marker_at(tab)
+  expect across.is_near(0.5, 0.01) and down.is_near(0.8 * (1.0 - 56.0 / 92.0), 0.01)
+  tab.hover(css("h1"))
+  expect tab.texts(css(".panorama time")) == ["19:30"]
+}
+
+test "a target's path turns gold where it's booked" {
+  tab = open_game(known_game())
+  frame = tab.bounding_box(css(canvas))
+  (x, y) = (frame.width * 0.48, frame.height * 0.314)
+  expect tab.color_at(css(canvas), x, y).r < 150
+  tab.click("Another hour on Saffron Galaxy")
+  expect tab.color_at(css(canvas), x, y).r > 200
+}
