@@ -9,3 +9,9 @@ h1 { margin: 0; font-size: 1.5rem; font-style: italic }
 .cash { color: var(--gold) }
 
 .tonight { display: grid; grid-template-columns: minmax(0, 5fr) minmax(0, 7fr); gap: 16px; align-items: start }
+.picture { position: sticky; top: 8px }
+
+header :global([role="tablist"]) { margin: 0; border: 0; box-shadow: none }
+main :global([role="tabpanel"]) { margin: 0; padding: 0 }
+
+.lamp { display: inline-block; width: 8px; height: 8px; border-radius: 50%; background: var(--gold); box-shadow: 0 0 8px var(--gold) }

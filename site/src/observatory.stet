@@ -3,6 +3,7 @@ import storage
 import widgets/toasts
 import ./rules/calendar { slot_minutes }
 import ./rules/game { Game, TargetId }
+import ./rules/gear { Model }
 import ./rules/planning { Sweep }
 import ./words
 
@@ -75,6 +76,8 @@ pub fn sell_prints(id: TargetId) { @saved.change(it => it.sell_prints(id)) }
 pub fn sell_all_prints() {
   @saved.change(it => for id in 0..it.pictures.size { it.sell_prints(id) })
 }
+
+pub fn buy(model: Model) { @saved.change(it => it.buy(model)) }
 
 // Starts or pauses the night, or at dawn goes on to the next.
 pub fn proceed() {

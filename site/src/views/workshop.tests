@@ -1,0 +1,29 @@
+import test_tabs { css }
+import ../helpers { known_game, observe, open_game, saved_game }
+
+with test_tabs
+
+test "nothing can be bought at first, and each offer says what it would do" {
+  tab = open_game(known_game())
+  tab.click("Workshop")
+  expect tab.count(css(".lamp")) == 0 and tab.count(css(".parts button:disabled")) == 3
+
+  // These are 400 / 225 for the mirror, 120 / 90 for the camera, and 120 / 85 for the site.
+  expect tab.texts(css(".parts em")) == ["1.8× as fast", "1.3× as fast", "1.4× as fast"]
+}
+
+test "a double click buys one mirror, and the picture keeps its exposures" {
+  set_time_limit(60s)
+  var game = known_game()
+  observe(edit game, 0)
+  tab = open_game(game)
+  expect tab.count(css(".lamp")) == 1
+  tab.click("Workshop")
+  tab.double_click("Buy the 20 cm mirror for $150")
+  expect tab.texts(css(".cash")) == ["$20"] and tab.texts(css(".summary strong")) == ["1.8 hours"]
+  expect tab.texts(css(".fitted strong")) == ["20 cm mirror", "Secondhand camera", "Backyard"]
+  expect tab.is_disabled("Buy the fan-cooled camera for $120")
+  tab.click("Tonight")
+  expect tab.texts(css(".figures dd"))[..2] == ["9 h", "29.2"]
+  expect saved_game(tab).pictures == game.pictures
+}
