@@ -4,6 +4,7 @@ import widgets/tooltips
 import ./observatory
 import ./rules/gear { Model }
 import ./views/controls { Controls }
+import ./views/gallery { Gallery }
 import ./views/panorama { Panorama }
 import ./views/planner { Planner }
 import ./views/stack { Stack }
@@ -13,6 +14,7 @@ import ./words
 table Room | title: Str {
   tonight  | "Tonight"
   workshop | "Workshop"
+  gallery  | "Gallery"
 }
 
 var room = Room.tonight
@@ -44,6 +46,7 @@ view Page() {
         match @room {
           :tonight => <Tonight/>
           :workshop => <Workshop game={observatory.game}/>
+          :gallery => <Gallery game={observatory.game}/>
         }
       </tabs.Panel>
     </main>

@@ -17,6 +17,8 @@ var plates = Map<(u32, Int), Frozen<Plate>>()
 
 fn plate_of(target: Target, width: Int) -> Frozen<Plate>? { @plates.get((target.seed, width)) }
 
+pub fn is_painted(target: Target, width: Int) -> Bool { @plates.has((target.seed, width)) }
+
 // Where the features are in a target's large picture. There are none until it has been painted.
 pub fn marks_of(target: Target) -> List<Mark> { plate_of(target, full_width)?.marks else [] }
 
@@ -24,7 +26,7 @@ action prepare(order: Order) {
   skip if running for order
 
   Order { target, width } = order
-  if plate_of(target, width) is not none { return }
+  if is_painted(target, width) { return }
   painted = await worker.run(() => painter.paint(target, width)) else painter.paint(target, width)
   @plates[(target.seed, width)] = Frozen.of(painted)
 }
@@ -37,10 +39,10 @@ fn show(canvas: HTMLCanvasElement, plate: Plate, clarity: F64) {
 
 pub view Photo(target: Target, clarity: F64, width: Int, ...canvas) {
   var surface: HTMLCanvasElement? = none
-  live is_painted = @plates.has((target.seed, width))
+  live is_ready = is_painted(target, width)
 
   task develop {
-    restart on @surface is none, @is_painted, target.seed, clarity
+    restart on @surface is none, @is_ready, target.seed, clarity
 
     canvas = @surface else return
     if clarity > 0.0 { prepare(Order { target, width }) }
