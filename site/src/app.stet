@@ -5,6 +5,7 @@ import ./observatory
 import ./rules/gear { Model }
 import ./views/controls { Controls }
 import ./views/gallery { Gallery }
+import ./views/logbook { Logbook }
 import ./views/panorama { Panorama }
 import ./views/planner { Planner }
 import ./views/stack { Stack }
@@ -15,6 +16,7 @@ table Room | title: Str {
   tonight  | "Tonight"
   workshop | "Workshop"
   gallery  | "Gallery"
+  logbook  | "Logbook"
 }
 
 var room = Room.tonight
@@ -47,6 +49,7 @@ view Page() {
           :tonight => <Tonight/>
           :workshop => <Workshop game={observatory.game}/>
           :gallery => <Gallery game={observatory.game}/>
+          :logbook => <Logbook game={observatory.game}/>
         }
       </tabs.Panel>
     </main>

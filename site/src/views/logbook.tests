@@ -1,0 +1,28 @@
+import test_tabs { css }
+import ../helpers { known_game, observe, open_game }
+
+with test_tabs
+
+test "an empty logbook says so" {
+  tab = open_game(known_game())
+  tab.click("Logbook")
+  expect tab.is_visible("Nothing yet. Your first discovery goes here.")
+  expect tab.texts(css(".stats dd")) == ["0 h", "0 of 18", "$0", "$0"]
+}
+
+test "the logbook lists the newest first, and totals discoveries apart from prints" {
+  set_time_limit(60s)
+  var game = known_game()
+  observe(edit game, 0, from: 11, to: 13)
+  game.sell_prints(0)
+  game.begin_next_night()
+  observe(edit game, 5, from: 5, to: 13)
+  tab = open_game(game)
+  tab.click("Logbook")
+  expect tab.texts(css("tbody td")) == [
+    "2", "Anchor Nebula", "Identified: planetary nebula", "$14",
+    "1", "Saffron Galaxy", "Sold prints", "$12",
+    "1", "Saffron Galaxy", "Main body", "$10",
+  ]
+  expect tab.texts(css(".stats dd")) == ["5 h", "0 of 18", "$24", "$12"]
+}
