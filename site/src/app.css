@@ -15,3 +15,6 @@ header :global([role="tablist"]) { margin: 0; border: 0; box-shadow: none }
 main :global([role="tabpanel"]) { margin: 0; padding: 0 }
 
 .lamp { display: inline-block; width: 8px; height: 8px; border-radius: 50%; background: var(--gold); box-shadow: 0 0 8px var(--gold) }
+
+.keys { flex: 1; max-width: 24rem; margin: 0 auto 0 0; border: 0; color: var(--muted-foreground); font-size: 0.88rem }
+.alert { margin: 0 0 12px }

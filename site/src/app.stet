@@ -1,16 +1,24 @@
+import icons { Icon }
+import widgets/dialog
+import widgets/shortcuts
 import widgets/tabs
 import widgets/toasts
 import widgets/tooltips
+import ./keys
 import ./observatory
 import ./rules/gear { Model }
 import ./views/controls { Controls }
 import ./views/gallery { Gallery }
+import ./views/guide { Guide }
 import ./views/logbook { Logbook }
 import ./views/panorama { Panorama }
 import ./views/planner { Planner }
 import ./views/stack { Stack }
 import ./views/workshop { Workshop }
 import ./words
+
+// Nothing but a yes to the question erases a game.
+claim before observatory.start_over() { dialog.confirm returned true }
 
 table Room | title: Str {
   tonight  | "Tonight"
@@ -23,8 +31,31 @@ var room = Room.tonight
 
 live can_upgrade = Model.all.any(model => observatory.game.can_buy(model))
 
+action ask_to_start_over() {
+  skip if running
+
+  is_sure = await dialog.confirm(
+    "Start over with a new sky?",
+    detail: "Your pictures, your gear and your savings will be erased.",
+    accept: "Erase and start over",
+    decline: "Keep playing",
+    is_destructive: true,
+  )
+  if not is_sure { return }
+  observatory.start_over()
+  @room = :tonight
+}
+
 view Page() {
-  <div class="page">
+  var shows_guide = observatory.is_first_visit
+  var listener = shortcuts.Listener()
+
+  <div
+    class="page"
+    on.keydown={
+      if @room == :tonight and @listener.press(event, keys.commands) is some(key) { keys.run(key) }
+    }
+  >
     <header>
       <h1>"Another Hour of Starlight"</h1>
       <tabs.Tabs
@@ -42,17 +73,37 @@ view Page() {
         }
       </tabs.Tabs>
       <Standing/>
+      <button
+        class="icon ghost"
+        aria-label="How to play"
+        data-tip="How to play"
+        on.click={@shows_guide = true}
+      >
+        <Icon name={icons.circle_question_mark}/>
+      </button>
     </header>
     <main>
+      if observatory.is_save_damaged {
+        <p class="alert warning">"Your saved game couldn't be read, so this is a new one."</p>
+      }
       <tabs.Panel id="rooms">
         match @room {
           :tonight => <Tonight/>
           :workshop => <Workshop game={observatory.game}/>
           :gallery => <Gallery game={observatory.game}/>
-          :logbook => <Logbook game={observatory.game}/>
+          :logbook => <Logbook game={observatory.game} on.start_over={ask_to_start_over()}/>
         }
       </tabs.Panel>
     </main>
+    if @shows_guide {
+      <Guide on.close={@shows_guide = false}>
+        <details class="wide-only keys">
+          <summary>"Keyboard shortcuts"</summary>
+          <shortcuts.Sheet commands={keys.commands}/>
+        </details>
+      </Guide>
+    }
+    <dialog.ConfirmDialog/>
     <toasts.ToastList/>
     <tooltips.Tooltips/>
   </div>

@@ -14,12 +14,15 @@ const idle_time = 130.0
 // Developing a picture is slow, so it's redrawn only this often in a slot.
 const redraws_in_slot = 10.0
 
-var first_game = Game(u32(Random.below(1 << 32)))
+var first_game = new_game()
 
 // If another tab takes over the game, this one stops, so that they don't both run the night.
 live saved = storage.slot("observatory", @first_game, on.outside_change: pause())
 
 pub live game = @saved.value
+
+pub live is_save_damaged = @saved.is_unreadable
+pub live is_first_visit = @saved.found is none and not @is_save_damaged
 
 // The target whose picture is on show. Another tab may start a new game that hasn't charted it.
 var chosen: TargetId = 0
@@ -53,6 +56,14 @@ live arriving_light = if @pointing_at == @selected {
 pub live shown_clarity = @game.pictures[@selected].clarity(
   coming: F64(@arriving_light) * (@slot_progress * redraws_in_slot).floor() / redraws_in_slot
 )
+
+fn new_game() -> Game { Game(u32(Random.below(1 << 32))) }
+
+pub fn start_over() {
+  pause()
+  select(0)
+  @saved.set(new_game())
+}
 
 pub fn select(id: TargetId) { @chosen = id }
 

@@ -25,7 +25,14 @@ test "a picture opens large, lists its finds, and is saved as a PNG" {
   wait(1s)
   expect tab.texts(css(".found")) == ["Main body · Spiral arms · Dust lanes · Newborn stars"]
   tab.click("Save picture")
-  wait(1s)
+
+  // The browser encodes a PNG in real time, which one long wait on the test's clock doesn't give
+  // it.
+  for _ in 0..5_000 {
+    if not tab.downloads().is_empty() { break }
+    wait(10ms)
+  }
+
   expect tab.downloads().map(file => (file.name, file.body.be32(16)))
     == [("Saffron Galaxy.png", 960)]
   tab.press("escape")

@@ -19,7 +19,7 @@ fn line_for(game: Game, number: Int, entry: Entry) -> Line {
   Line { number, night: entry.night_number, target: picture.title(), what, pay: entry.pay }
 }
 
-pub view Logbook(game: Game) {
+pub view Logbook(game: Game, on.start_over) {
   live newest_first =
     List.filled_by(game.logbook.size, at => line_for(game, at, game.logbook[at])).reversed()
   live columns = [
@@ -57,5 +57,6 @@ pub view Logbook(game: Game) {
       }
     </data_table.Table>
     if not game.logbook.is_empty() { <data_table.Footer table={@table}/> }
+    <button class="ghost" on.click={on.start_over()}>"Start over with a new sky"</button>
   </div>
 }
