@@ -32,3 +32,10 @@ canvas { display: block; width: 100%; height: auto }
   border-radius: 12px;
   overflow: clip;
 }
+
+/* The news goes where it covers no bookings, and on a phone, no controls. */
+.toasts { --toasts-inset: auto auto 1rem 1rem }
+
+@media (width < 960px) {
+  .toasts { --toasts-inset: auto 0.5rem 6.5rem auto }
+}

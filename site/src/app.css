@@ -9,7 +9,7 @@ h1 { margin: 0; font-size: 1.5rem; font-style: italic }
 .cash { color: var(--gold) }
 
 .tonight { display: grid; grid-template-columns: minmax(0, 5fr) minmax(0, 7fr); gap: 16px; align-items: start }
-.picture { position: sticky; top: 8px }
+.picture { position: sticky; top: min(8px, 100dvh - 750px) }
 
 header :global([role="tablist"]) { margin: 0; border: 0; box-shadow: none }
 main :global([role="tabpanel"]) { margin: 0; padding: 0 }
@@ -18,3 +18,19 @@ main :global([role="tabpanel"]) { margin: 0; padding: 0 }
 
 .keys { flex: 1; max-width: 24rem; margin: 0 auto 0 0; border: 0; color: var(--muted-foreground); font-size: 0.88rem }
 .alert { margin: 0 0 12px }
+
+.finale { display: flex; flex-wrap: wrap; gap: 10px 20px; align-items: center; justify-content: space-between; margin: 0 0 14px; padding: 14px 20px; border-color: var(--gold); background: linear-gradient(100deg, #3a2d16, var(--card) 70%) }
+.finale h2 { margin: 0; color: var(--gold); font-size: 1.6rem }
+.finale p { margin: 0 }
+
+/* In one column, the picture comes first, and the controls float at the foot of the window. */
+@media (width < 960px) {
+  .page { max-width: 680px; padding: 0 8px 130px }
+  header { gap: 2px 8px }
+  h1 { flex: 1; font-size: clamp(1.05rem, 4.6vw, 1.5rem); line-height: 1.1 }
+  header :global([role="tablist"]) { order: 1; width: 100%; justify-content: space-around }
+  .standing { gap: 12px }
+  .standing dd { font-size: 1rem }
+  .tonight { grid-template-columns: minmax(0, 1fr); gap: 10px }
+  .picture { position: static }
+}

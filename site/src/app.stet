@@ -11,6 +11,7 @@ import ./views/controls { Controls }
 import ./views/gallery { Gallery }
 import ./views/guide { Guide }
 import ./views/logbook { Logbook }
+import ./views/outlook { Outlook }
 import ./views/panorama { Panorama }
 import ./views/planner { Planner }
 import ./views/stack { Stack }
@@ -111,18 +112,35 @@ view Page() {
 
 view Standing() {
   <dl class="standing">
-    <div><dt>"Discoveries"</dt><dd>{observatory.game.discovery_count()}</dd></div>
+    <div>
+      <dt>"Discoveries"</dt>
+      <dd>"{observatory.game.discovery_count()} of {observatory.game.feature_count()}"</dd>
+    </div>
     <div><dt>"Savings"</dt><dd class="cash">{words.dollars(observatory.game.cash)}</dd></div>
   </dl>
 }
 
+view Congratulations(night_number: Int) {
+  <section class="panel finale">
+    <div>
+      <h2>"The survey is complete"</h2>
+      <p>
+        "You confirmed the last of {observatory.game.discovery_count()} features on night {night_number}. Any picture would still be better for another hour."
+      </p>
+    </div>
+    <button on.click={@room = :gallery}>"See the gallery"</button>
+  </section>
+}
+
 view Tonight() {
+  if observatory.game.finishing_night() is some(night) { <Congratulations night_number={night}/> }
   <div class="tonight">
     <div class="picture"><Stack game={observatory.game} id={observatory.selected}/></div>
     <div class="panel">
       <Panorama game={observatory.game} minute={observatory.shown_minute}/>
       <Controls game={observatory.game}/>
       <Planner game={observatory.game}/>
+      <Outlook game={observatory.game}/>
     </div>
   </div>
 }

@@ -1,5 +1,7 @@
+import json
 import test_tabs { css, open_blank_tab, open_tab, role }
 import ./helpers { known_game, observe, open_game, saved_game }
+import ./rules/player { play_greedy_night }
 
 with test_tabs
 
@@ -38,8 +40,7 @@ test "a new sky replaces the game only if that's confirmed" {
   expect saved_game(tab) == game
   tab.click("Start over with a new sky")
   tab.click("Erase and start over")
-  expect tab.texts(css(".standing dd")) == ["0", "$0"]
-    and tab.is_visible("Nothing but static, so far")
+  expect tab.texts(css(".cash")) == ["$0"] and tab.is_visible("Nothing but static, so far")
   expect saved_game(tab).pictures[0].target != game.pictures[0].target
 }
 
@@ -51,4 +52,55 @@ test "a damaged save is reported, and a new game can be played" {
   expect tab.has_text(css(".alert"), "couldn't be read")
   tab.click("Fill the night")
   expect tab.count(css(".alert")) == 0 and saved_game(tab).booked_minutes() == 540
+}
+
+test "the nights that are forecast are the nights that come" {
+  tab = open_game(known_game())
+  forecast = tab.texts(css(".outlook li"))
+  for promised in forecast {
+    tab.click("Sleep instead")
+    date = tab.texts(css(".panorama small"))[0].cut(',').0
+    lit = tab.texts(css(".moon-name"))[0].cut(',').1 else panic("the Moon has no figure")
+    dark = saved_game(tab).night.dark_minutes() / 60
+    expect promised == "{date} Moon{lit} · {dark} h"
+  }
+}
+
+test "the survey is declared complete on the night of its last feature, and play goes on" {
+  set_time_limit(180s)
+  var game = known_game(), eve = known_game()
+  while game.discovery_count() < 66 {
+    eve = copy game
+    play_greedy_night(edit game)
+  }
+
+  tab = open_game(eve)
+  expect not tab.is_visible("The survey is complete")
+  tab.store(:local, "observatory", json.encode(game))
+  expect tab.is_visible("The survey is complete")
+  expect tab.has_text(css(".finale"), "the last of 66 features on night {eve.night_number}.")
+  expect tab.is_enabled("Sleep instead")
+}
+
+test "every room fits a phone" {
+  set_time_limit(120s)
+  var game = known_game()
+  observe(edit game, 0)
+  tab = open_game(game)
+  tab.resize(360, 740)
+  for button in tab.bounding_boxes(css(".controls button")) {
+    expect button.x >= 0.0 and button.x + button.width <= 360.0
+  }
+
+  for room in ["Workshop", "Gallery", "Logbook", "Tonight"] {
+    tab.click(role(:tab, room))
+    expect not tab.overflows_horizontally(css("html"))
+  }
+}
+
+test "random clicks and reloads break nothing" {
+  set_time_limit(180s)
+  tab = open_game(known_game())
+  tab.run_random_steps(60)
+  expect saved_game(tab).cash >= 0
 }

@@ -69,6 +69,14 @@ pub fn Game.is_dawn(self) -> Bool { @slots_passed == @bookings.size }
 
 pub fn Game.discovery_count(self) -> Int { @pictures.sum(picture => picture.confirmed_count()) }
 
+pub fn Game.feature_count(self) -> Int { @pictures.sum(picture => picture.target.features.size) }
+
+// The night on which the last feature was confirmed, once they all have been.
+pub fn Game.finishing_night(self) -> Int? {
+  if not @pictures.all(picture => picture.is_complete()) { return none }
+  @logbook.last_where(entry => entry.event is :confirmed(_))?.night_number
+}
+
 pub fn Game.is_charted(self, id: TargetId) -> Bool {
   id < @pictures.size and @pictures[id].target.unlocked_by <= @discovery_count()
 }

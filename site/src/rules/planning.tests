@@ -1,5 +1,5 @@
 import ./gear { Model }
-import ./target { Edition }
+import ./player { play_greedy_night }
 
 test "an hour is added where the target is highest, and taken from where it's lowest" {
   var game = Game(1)
@@ -38,37 +38,10 @@ test "the time to gather light uses the best slots first, and runs on into more 
   expect minutes_to_gather(5, [0, 0]) is none
 }
 
-// What a slot is worth to a player who goes for whatever will pay soonest.
-fn promise_of(game: Game, id: TargetId, slot: Int) -> F64 {
-  picture = game.pictures[id]
-  target = picture.target
-  goals = target.features.map(it => (target.light_for(it.clarity), target.bounty(it)))
-    + Edition.all.map(it => (target.light_for(it.clarity), target.price(it)))
-  rates = goals
-    .filter(((light, _)) => light > picture.light)
-    .map(((light, pay)) => F64(pay) / F64(light - picture.light))
-  (rates.max() else 0.0) * F64(game.forecast(id, slot))
-}
-
-fn play_greedy_night(edit game: Game) {
-  while not game.is_dawn() {
-    slot = game.slots_passed
-    charted = List.filled_by(18, id => id).filter(id => game.is_charted(id))
-    if charted.max_by(id => promise_of(game, id, slot)) is some(id) { game.book(id, slot) }
-    game.pass_slot()
-  }
-
-  for id in 0..18 { game.sell_prints(id) }
-  for model in Model.all.sorted_by(model => model.price) { game.buy(model) }
-  game.begin_next_night()
-}
-
 test "a sensible player affords all the gear and finishes the survey in about a year" {
   set_time_limit(120s)
   var game = Game(each(1, 2, 3, 4))
-  while not game.pictures.all(picture => picture.is_complete()) and game.night_number < 100 {
-    play_greedy_night(edit game)
-  }
+  while game.finishing_night() is none and game.night_number < 100 { play_greedy_night(edit game) }
 
   expect 28 <= game.night_number <= 50
   expect Model.all.all(model => not game.gear.is_next(model))

@@ -53,7 +53,12 @@ view MainButton(game: Game) {
   <button
     class="primary"
     disabled={@is_idle and not planning.has_work_left(game)}
-    on.click={observatory.proceed()}
+    on.click={
+      observatory.proceed()
+
+      // On a phone, the picture may be far above the chart.
+      if observatory.is_running { Window.scroll_into_view("picture") }
+    }
   >
     if observatory.is_running {
       <Icon name={icons.pause}/>

@@ -21,10 +21,10 @@ test "a night is booked, watched until dawn, paid for, and followed by another" 
 
   // The picture has followed the telescope.
   expect tab.texts(css(".figures dd"))[..2] == ["1 h", "10.7"]
-  expect status(tab) == ["Dawn", "1 discovery paid $10."] and standing(tab) == ["1", "$10"]
+  expect status(tab) == ["Dawn", "1 discovery paid $10."] and standing(tab) == ["1 of 66", "$10"]
   tab.click("Sell all prints for $12")
   tab.click("Next clear night")
-  expect standing(tab) == ["1", "$22"] and saved_game(tab).night_number == 2
+  expect standing(tab) == ["1 of 66", "$22"] and saved_game(tab).night_number == 2
   expect tab.count(css(".strip .mine")) == 0
 }
 
@@ -47,7 +47,7 @@ test "a pause or a reload stops the clock, and nothing is lost or paid twice" {
 
   var unbroken = known_game()
   observe(edit unbroken, 0)
-  expect saved_game(tab) == unbroken and standing(tab) == ["4", "$170"]
+  expect saved_game(tab) == unbroken and standing(tab) == ["4 of 66", "$170"]
   expect tab.is_visible("The astronomy club tips you off about Smudge 49.")
 }
 
@@ -90,6 +90,6 @@ test "two tabs that run the same night use each half hour once" {
   expect first.is_visible("Pause") != second.is_visible("Pause")
   (if first.is_visible("Pause") { first } else { second }).click("Skip to dawn")
   wait(1s)
-  expect standing(first) == ["4", "$170"] and standing(second) == ["4", "$170"]
+  expect standing(first) == ["4 of 66", "$170"] and standing(second) == ["4 of 66", "$170"]
   expect saved_game(first).pictures[0].minutes == 9 * 60
 }

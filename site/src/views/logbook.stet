@@ -23,9 +23,9 @@ pub view Logbook(game: Game, on.start_over) {
   live newest_first =
     List.filled_by(game.logbook.size, at => line_for(game, at, game.logbook[at])).reversed()
   live columns = [
-    data_table.column("night", "Night"),
     data_table.column("target", "Target"),
     data_table.column("what", "Entry"),
+    data_table.column("night", "Night", numeric: true),
     data_table.column("pay", "Paid", numeric: true),
   ]
   live table = data_table.table(@newest_first, line => "{line.number}", @columns)
@@ -50,7 +50,6 @@ pub view Logbook(game: Game, on.start_over) {
       table={@table}
       label="Logbook"
       empty="Nothing yet. Your first discovery goes here."
-      cards={false}
     >
       view cell(line, field) {
         if field == "pay" { {words.dollars(line.pay)} } else { {@table.cell_text(line, field)} }

@@ -20,9 +20,9 @@ test "the logbook lists the newest first, and totals discoveries apart from prin
   tab = open_game(game)
   tab.click("Logbook")
   expect tab.texts(css("tbody td")) == [
-    "2", "Anchor Nebula", "Identified: planetary nebula", "$14",
-    "1", "Saffron Galaxy", "Sold prints", "$12",
-    "1", "Saffron Galaxy", "Main body", "$10",
+    "Anchor Nebula", "Identified: planetary nebula", "2", "$14",
+    "Saffron Galaxy", "Sold prints", "1", "$12",
+    "Saffron Galaxy", "Main body", "1", "$10",
   ]
   expect tab.texts(css(".stats dd")) == ["5 h", "0 of 18", "$24", "$12"]
 }

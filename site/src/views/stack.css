@@ -48,6 +48,7 @@ ul, ol { margin: 0; padding: 0; list-style: none }
 .prints ol { grid-column: 1 / -1; display: grid; grid-template-columns: repeat(5, 1fr); gap: 6px }
 .prints li { display: grid; align-content: space-between; margin: 0; padding: 4px 2px; border: 1px solid var(--border); border-radius: 6px; color: var(--muted-foreground); text-align: center; line-height: 1.3 }
 .prints li small { color: inherit; font-size: 0.74rem }
+.prints li span { margin-inline-start: 0.3em }
 .prints strong { display: flex; gap: 3px; align-items: center; justify-content: center; font-size: 0.9rem; font-weight: 500 }
 .prints .ready { border-color: var(--gold); color: var(--gold) }
 .prints .sold strong { color: var(--found) }
@@ -56,5 +57,5 @@ ul, ol { margin: 0; padding: 0; list-style: none }
   .features li { grid-template-columns: minmax(0, 1fr) 3rem 5.6rem 2.8rem; gap: 2px 4px; margin-top: 7px }
   .feature { white-space: normal }
   .meter { grid-area: 2 / 1 / auto / -1; height: 3px }
-  h3 small { display: block; margin: 0 }
+  h3 small, .prints li span { display: block; margin: 0 }
 }

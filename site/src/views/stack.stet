@@ -163,7 +163,7 @@ view Prints(picture: Picture, on.sell) {
     <ol>
       for edition in Edition.all {
         <li class.sold={picture.is_sold(edition)} class.ready={picture.is_for_sale(edition)}>
-          <small>"{edition.title} · {edition.clarity}"</small>
+          <small>{edition.title} <span>"at {edition.clarity}"</span></small>
           <strong>
             if picture.is_sold(edition) {
               <Icon name={icons.check}/>
