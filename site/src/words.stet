@@ -41,6 +41,10 @@ pub fn news(before: Game, after: Game) -> List<Text> {
     }
   }
 
+  if after.finishing_night() is not none and before.finishing_night() is none {
+    lines.push("That was the last feature, so your survey is complete.")
+  }
+
   lines
 }
 

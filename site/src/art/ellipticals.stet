@@ -78,7 +78,7 @@ pub fn paint_companion(edit plate: Plate, edit brush: Brush) {
   )
   disc = brush.disc(center, 0.085, brush.between(0.55, 0.85))
   tint = old_stars.mix(young_stars, brush.between(0.0, 0.8))
-  plate.wash(center, 0.3, at => tint * (0.2 * (-disc.from_plate(at).length().pow(1.4)).exp()))
+  plate.wash(center, 0.3, at => tint * (0.17 * (-disc.from_plate(at).length().pow(1.4)).exp()))
   for _ in 0..25 {
     plate.glow(disc.to_plate(brush.scatter(0.6)), 0.004, tint * 0.15)
   }

@@ -55,21 +55,21 @@ pub fn paint_emission(edit plate: Plate, edit brush: Brush) {
   plate.mark(:halo, point(1.0, -0.3), 0.18)
 }
 
-// The shell that a dying star has shrugged off.
-pub fn paint_planetary(edit plate: Plate, edit brush: Brush) {
+// The shell that a dying star has shrugged off. A belt of dust pinches some into two lobes.
+pub fn paint_planetary(edit plate: Plate, edit brush: Brush, has_lobes: Bool) {
   disc = brush.disc(brush.scatter(0.02), 0.42, brush.between(0.68, 0.88))
   (knots, spokes, petals) = (brush.clouds(0.2, 4), brush.clouds(0.2, 3), brush.clouds(0.4, 4))
   inside = oxygen.mix(young_stars, brush.between(0.0, 1.0))
-
-  // A belt of dust pinches some of them into two lobes.
-  pinch = if brush.chance(0.5) { brush.between(0.9, 1.5) } else { brush.between(0.0, 0.2) }
+  outside = if has_lobes { hydrogen.mix(young_stars, 0.4) } else { hydrogen }
+  pinch = if has_lobes { brush.between(0.85, 1.0) } else { 0.0 }
   plate.wash(disc.center, 1.0, at => {
     own = disc.from_plate(at)
     sideways = (own.y / (own.length() + 0.01)).powi(2)
     (lump, spoke) = (knots.at(own), spokes.at(own.normalize_or_zero() + own * 0.12))
-    distance = own.length() * (1.0 + pinch * (sideways - 0.25)) + 0.07 * lump + 0.05 * spoke
+    distance =
+      own.length() / (1.0 + pinch * (0.45 - 1.1 * sideways.powi(3))) + 0.07 * lump + 0.05 * spoke
     waist = 0.75 + 0.5 * sideways
-    shell = sulfur.mix(hydrogen, ramp(0.9 - 0.2 * pinch, 1.1, distance)) * bell(
+    shell = sulfur.mix(outside, ramp(0.9 - 0.3 * pinch, 1.1, distance)) * bell(
       distance - 0.93,
       0.19,
     ) + inside.mix(white, 0.4) * (0.6 * bell(distance - 0.7, 0.16))

@@ -10,15 +10,15 @@ import ./stars
 pub fn paint(target: Target, width: Int) -> Plate {
   var plate = Plate(width), brush = Brush(target.seed)
   match target.kind {
-    :spiral => spirals.paint_spiral(edit plate, edit brush, false)
-    :barred_spiral => spirals.paint_spiral(edit plate, edit brush, true)
+    :spiral => spirals.paint_spiral(edit plate, edit brush, has_bar: false)
+    :barred_spiral => spirals.paint_spiral(edit plate, edit brush, has_bar: true)
     :edge_on => spirals.paint_edge_on(edit plate, edit brush)
     :collision => spirals.paint_collision(edit plate, edit brush)
     :ring_galaxy => spirals.paint_ring_galaxy(edit plate, edit brush)
     :elliptical => ellipticals.paint_elliptical(edit plate, edit brush)
     :cluster => ellipticals.paint_cluster(edit plate, edit brush)
     :nursery => nebulae.paint_emission(edit plate, edit brush)
-    :planetary => nebulae.paint_planetary(edit plate, edit brush)
+    :planetary => nebulae.paint_planetary(edit plate, edit brush, has_lobes: not target.is_famous)
     :remnant => nebulae.paint_remnant(edit plate, edit brush)
     :star_knot => stars.paint_knot(edit plate, edit brush)
   }

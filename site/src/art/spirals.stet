@@ -154,7 +154,7 @@ fn paint_tail(edit plate: Plate, edit brush: Brush, heading: F64) -> Point {
   for step in 0..140 {
     share = F64(step) / 140.0
     center = along_tail(heading, curl, share) + brush.scatter(0.012)
-    plate.glow(center, 0.03 + 0.05 * share, young_stars * (0.036 * (1.0 - 0.85 * share)))
+    plate.glow(center, 0.03 + 0.05 * share, young_stars * (0.021 * (1.0 - 0.8 * share)))
     if brush.chance(0.3) {
       plate.glow(center + brush.scatter(0.02), 0.005, young_stars * 0.25)
     }

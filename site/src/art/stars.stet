@@ -44,6 +44,6 @@ pub fn paint_star(edit plate: Plate, center: Point, brightness: F64, tint: Color
 // A few stars that happen to line up, and pass for a smudge.
 pub fn paint_knot(edit plate: Plate, edit brush: Brush) {
   for _ in 0..60 {
-    paint_star(edit plate, brush.scatter(0.13), 1.0 + 9.0 * brush.rarely(5), star_tint(edit brush))
+    paint_star(edit plate, brush.scatter(0.13), 2.0 + 12.0 * brush.rarely(4), star_tint(edit brush))
   }
 }

@@ -5,7 +5,7 @@ import ../art/plate { Point, point }
 import ../rules/gear { Gear, Model }
 import ./heavens { dot, halo, height, horizon, line, width }
 
-const far_land = "#10162c"
+const far_land = "#151d38"
 const near_land = "#060912"
 const lamplight = "#f3c271"
 
@@ -92,7 +92,7 @@ fn paint_hilltop(pen: CanvasRenderingContext2D) {
   var rng = random.new(5)
   paint_ridge(
     pen,
-    "#0c1124",
+    "#0f152b",
     x => horizon + 12.0 - 9.0 * (x / 61.0).sin().abs() + 4.0 * (x / 23.0).cos(),
   )
   pen.fill_style = lamplight

@@ -45,8 +45,8 @@ fn scatter_milky_way() -> List<Place> {
     along = tau * F64(step) / 150.0
     turns = (0.5 * along.sin()).atan2(along.cos()) / tau
     Place {
-      best_day: (185.0 + turns * F64(days_in_year) + 3.0 * rng.normal()).round(),
-      declination: ((0.866 * along.sin()).asin().to_degrees() + 3.0 * rng.normal()).round(),
+      best_day: (185.0 + turns * F64(days_in_year) + 1.5 * rng.normal()).round(),
+      declination: ((0.866 * along.sin()).asin().to_degrees() + 1.5 * rng.normal()).round(),
     }
   })
 }
@@ -79,7 +79,7 @@ fn paint_stars(pen: CanvasRenderingContext2D, night: Night, minute: F64, darknes
   for place in milky_way {
     direction = place.direction(night, minute)
     if direction.up > 0.0 {
-      halo(pen, project(direction), 26.0, "190 200 255", 0.075 * darkness.powi(2))
+      halo(pen, project(direction), 36.0, "190 200 255", 0.05 * darkness.powi(2))
     }
   }
 
@@ -110,7 +110,7 @@ fn paint_moon(pen: CanvasRenderingContext2D, at: Point, phase: F64) {
   radius = 10.0
   bulge = -(phase * tau).cos()
   halo(pen, at, 70.0, "210 224 255", 0.22 * (1.0 + bulge))
-  pen.fill_style = "rgb(30 40 72 / 0.55)"
+  pen.fill_style = "#242e52"
   dot(pen, at, radius)
 
   // The lit side is a half circle, closed by the half ellipse where the Moon's night begins.
@@ -138,6 +138,8 @@ pub fn paint_path(pen: CanvasRenderingContext2D, place: Place, night: Night, is_
 }
 
 pub fn halo(pen: CanvasRenderingContext2D, at: Point, radius: F64, rgb: Str, strength: F64) {
+  // Gradients are slow to fill, so one that couldn't be seen is left out.
+  if strength < 0.005 { return }
   glow = pen.create_radial_gradient(at.x, at.y, 0, at.x, at.y, radius)
   for (stop, share) in [(0.0, 1.0), (0.4, 0.36), (1.0, 0.0)] {
     glow.add_color_stop(stop, "rgb({rgb} / {(strength * share).to_fixed(3)})")

@@ -8,7 +8,7 @@
 
 .blank { display: grid; place-items: center; min-height: 8rem; margin: 0; padding: 12px; border: 1px dashed var(--border); border-radius: 10px; color: var(--muted-foreground); font-size: 0.88rem; text-align: center }
 
-.closeup { width: min(960px, 96vw, (100dvh - 170px) * 4 / 3); min-width: min(20rem, 96vw); max-width: none; padding: 0 }
+.closeup { width: min(960px, 96vw, (100dvh - 170px) * 4 / 3); min-width: min(20rem, 96vw); max-width: none; padding: 0; gap: 0 }
 .label { display: flex; flex-wrap: wrap; gap: 8px; align-items: center; justify-content: end; margin: 0; padding: 12px 16px }
 hgroup { flex: 1 1 16rem; margin: 0 }
 hgroup h2 { font-size: 1.4rem }

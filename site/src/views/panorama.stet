@@ -9,7 +9,7 @@ import ../scenery/grounds
 import ../scenery/heavens
 
 // The canvas has more pixels than the drawing has units, so that it's sharp on a fine screen.
-const sharpness = 2.0
+const sharpness = 1.5
 
 // It's none if the target is below the horizon.
 fn position_of(game: Game, id: TargetId, minute: F64) -> Point? {

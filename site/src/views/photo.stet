@@ -33,7 +33,10 @@ action prepare(order: Order) {
 
 fn show(canvas: HTMLCanvasElement, plate: Plate, clarity: F64) {
   pen = canvas.get_context("2d") else return
-  pixels = Uint8ClampedArray(@darkroom.develop(plate, clarity))
+
+  // A smaller picture's pixels each gather more light, so they have less grain.
+  smoothing = max(F64(full_width) / F64(plate.width), 1.0).sqrt()
+  pixels = Uint8ClampedArray(@darkroom.develop(plate, clarity * smoothing))
   pen.put_image_data(ImageData(pixels, plate.width, plate.height), 0, 0)
 }
 

@@ -18,6 +18,8 @@
 .name small { color: var(--muted-foreground); font-size: 0.78rem }
 .name .complete { color: var(--found) }
 
+.name em { color: var(--gold); font-style: normal }
+
 .stepper { display: flex; align-items: center; justify-content: space-between }
 .booked { color: var(--muted-foreground); font-size: 0.9rem; white-space: nowrap }
 .booked.some { color: var(--gold); font-weight: 600 }
@@ -32,8 +34,12 @@
 .absent { display: flex; flex-wrap: wrap; gap: 2px 12px; margin: 10px 12px 0; color: var(--muted-foreground); font-size: 0.85rem }
 .absent button { color: inherit; font-size: inherit }
 
+@container (width < 700px) {
+  .line { grid-template-columns: 11.4rem minmax(0, 1fr) 6.4rem; gap: 6px }
+}
+
 /* On a narrow screen each strip gets a line of its own, so that a finger can hit a half hour. */
-@container (width < 560px) {
+@container (width < 540px) {
   .line { grid-template-columns: minmax(0, 1fr) 7.4rem; gap: 4px 10px; padding-block: 6px }
   .line > :global(:nth-child(2)) { grid-area: 2 / 1 / auto / -1 }
   .moon-name { text-align: start }

@@ -63,7 +63,13 @@ view Row(game: Game, id: TargetId) {
       <span>
         <strong>{@picture.title()}</strong>
         <small class.complete={@picture.is_complete()}>
-          if @picture.is_complete() { "All found" } else { {words.kind_of(@picture)} }
+          if @picture.offer() > 0 {
+            <em>"Prints to sell"</em>
+          } else if @picture.is_complete() {
+            "All found"
+          } else {
+            {words.kind_of(@picture)}
+          }
         </small>
       </span>
     </button>

@@ -32,7 +32,7 @@ h3 { margin: 0; font-size: 1.08rem }
 h3 small { margin-inline-start: 10px; color: var(--muted-foreground); font: 0.78rem var(--font-sans) }
 ul, ol { margin: 0; padding: 0; list-style: none }
 
-.features li { display: grid; grid-template-columns: 10.4rem minmax(1.5rem, 1fr) 3.2rem 6.2rem 3rem; gap: 6px; align-items: center; margin: 3px 0 0; font-size: 0.9rem; white-space: nowrap }
+.features li { display: grid; grid-template-columns: 10.4rem minmax(1.5rem, 1fr) 3.2rem 6.2rem 3.3rem; gap: 6px; align-items: center; margin: 3px 0 0; font-size: 0.9rem; white-space: nowrap }
 .features p { margin: 5px 0 0; color: var(--muted-foreground); font-size: 0.85rem; font-style: italic }
 .sigma, .when, .pay { text-align: end }
 .when { color: var(--muted-foreground); font-size: 0.82rem }

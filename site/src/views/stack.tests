@@ -43,7 +43,9 @@ test "a print is sold once" {
   set_time_limit(60s)
   tab = open_game(after_best_hour())
   expect tab.texts(css(".prints strong")) == ["$12", "$24", "$49", "$99", "$199"]
+  expect tab.is_visible("Prints to sell")
   tab.double_click("Sell for $12")
+  expect not tab.is_visible("Prints to sell")
   expect tab.is_disabled("None ready") and tab.texts(css(".prints .sold strong")) == ["Sold"]
   expect saved_game(tab).cash == 10 + 12
 }

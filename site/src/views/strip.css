@@ -4,7 +4,7 @@ span { flex: 1; display: flex; align-items: end; margin-inline: 1px; border-radi
 span.down { background: none; box-shadow: inset 0 -1px var(--border); border-radius: 0; cursor: default }
 i { flex: 1; min-height: 2px; background: var(--starlight); opacity: 0.62 }
 
-.taken i { opacity: 0.2 }
+.taken i { opacity: 0.3 }
 .mine { background: #f0c36d4d }
 .mine i { background: var(--gold); opacity: 1 }
 .past { opacity: 0.4 }

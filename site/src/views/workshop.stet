@@ -43,7 +43,9 @@ pub view Workshop(game: Game) {
           <p>{purpose(part)}</p>
           <ol>
             for model in Model.all {
-              if model.part == part { <Offer game={game} model={model}/> }
+              if model.part == part and model.rank >= game.gear.fitted(part).rank {
+                <Offer game={game} model={model}/>
+              }
             }
           </ol>
         </section>
@@ -74,7 +76,7 @@ view Offer(game: Game, model: Model) {
       >
         "Buy for {words.dollars(model.price)}"
       </button>
-    } else if model.rank > @fitted.rank {
+    } else {
       <span>{words.dollars(model.price)}</span>
     }
   </li>
