@@ -43,6 +43,13 @@ pub type Game {
   claim every entry in @logbook { entry.id < @pictures.size }
   // Nothing, whether an upgrade or anything else, takes an exposure away.
   claim every method { keeps_exposures((old self).pictures, @pictures) }
+  // Light comes only from a slot going by, and no slot comes round again.
+  claim every method except [pass_slot] { keeps_exposures(@pictures, (old self).pictures) }
+  claim every method {
+    @night.day > old @night.day or (@night == old @night and @slots_passed >= old @slots_passed)
+  }
+  // Money leaves only for an upgrade.
+  claim every method except [buy] { @spent == old @spent and @cash >= old @cash }
 
 pub Game is Json
 
@@ -83,6 +90,8 @@ pub fn Game.is_charted(self, id: TargetId) -> Bool {
 
 // The light that a target would get from one of tonight's slots.
 pub fn Game.forecast(self, id: TargetId, slot: Int) -> Size {
+  claim (result > 0) == @pictures[id].target.place.is_up_throughout(@night, slot)
+
   target = @pictures[id].target
   light.in_slot(target.place, target.kind.glow, @gear, @night, slot)
 }
@@ -95,6 +104,16 @@ pub fn Game.can_book(self, id: TargetId, slot: Int) -> Bool {
 
 // Gives a slot to a target, in place of any other that had it.
 pub fn Game.book(edit self, id: TargetId, slot: Int) {
+  claim if (old self).can_book(id, slot) {
+    @bookings[slot] == id
+  } else {
+    identical(self, old self)
+  }
+
+  claim every other in 0..@bookings.size {
+    other == slot or @bookings[other] == old @bookings[other]
+  }
+
   if @can_book(id, slot) { @bookings[slot] = id }
 }
 
@@ -124,9 +143,6 @@ pub fn Game.pass_slot(edit self) {
 
   // A slot is used once.
   claim @slots_passed == min(old @slots_passed + 1, @bookings.size) and @night == old @night
-
-  // Whatever has been confirmed is paid there and then.
-  claim @spent == old @spent
 
   if @is_dawn() { return }
   slot = @slots_passed

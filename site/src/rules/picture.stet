@@ -27,6 +27,9 @@ pub fn Picture.clarity(self, coming: F64 = 0.0) -> F64 {
 pub fn Picture.sigma_tenths(self, feature: Feature) -> Int { @target.sigma_tenths(feature, @light) }
 
 pub fn Picture.is_confirmed(self, feature: Feature) -> Bool {
+  // It's confirmed just when the figure that the player is shown reaches 5.0 sigma.
+  claim result == (@sigma_tenths(feature) >= 50)
+
   @light >= @target.light_for(feature.clarity)
 }
 

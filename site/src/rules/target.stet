@@ -62,6 +62,10 @@ pub table Edition | title: Str | clarity: Int | price: Int {
 
 pub Edition is Json
 
+// These limits are far beyond what the catalog makes. They keep a picture's earnings from
+// overflowing, whatever a saved game holds.
+const most_features = 8
+
 pub type Faintness = Int where 1 <= it <= 1_000_000
 
 // A fainter target is rarer, so all that it pays is scaled by this percentage.
@@ -82,7 +86,7 @@ pub data Target {
   features: List<Feature>,
   // The picture is painted from this.
   seed: u32,
-} where features.size <= 8 and is_ever_fainter(features)
+} where features.size <= most_features and is_ever_fainter(features)
 
 pub Target is Json
 
