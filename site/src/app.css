@@ -8,18 +8,50 @@ h1 { margin: 0; font-size: 1.5rem; font-style: italic }
 .standing dd { margin: 0; font-size: 1.15rem }
 .cash { color: var(--gold) }
 
-.tonight { display: grid; grid-template-columns: minmax(0, 5fr) minmax(0, 7fr); gap: 16px; align-items: start }
+.tonight {
+  display: grid;
+  grid-template-columns: minmax(0, 5fr) minmax(0, 7fr);
+  gap: 16px;
+  align-items: start;
+}
+
 .picture { position: sticky; top: min(8px, 100dvh - 750px) }
 
 header :global([role="tablist"]) { margin: 0; border: 0; box-shadow: none }
 main :global([role="tabpanel"]) { margin: 0; padding: 0 }
 
-.lamp { display: inline-block; width: 8px; height: 8px; border-radius: 50%; background: var(--gold); box-shadow: 0 0 8px var(--gold) }
+.lamp {
+  display: inline-block;
+  width: 8px;
+  height: 8px;
+  border-radius: 50%;
+  background: var(--gold);
+  box-shadow: 0 0 8px var(--gold);
+}
 
-.keys { flex: 1; max-width: 24rem; margin: 0 auto 0 0; border: 0; color: var(--muted-foreground); font-size: 0.88rem }
+.keys {
+  flex: 1;
+  max-width: 24rem;
+  margin: 0 auto 0 0;
+  border: 0;
+  color: var(--muted-foreground);
+  font-size: 0.88rem;
+}
+
 .alert { margin: 0 0 12px }
 
-.finale { display: flex; flex-wrap: wrap; gap: 10px 20px; align-items: center; justify-content: space-between; margin: 0 0 14px; padding: 14px 20px; border-color: var(--gold); background: linear-gradient(100deg, #3a2d16, var(--card) 70%) }
+.finale {
+  display: flex;
+  flex-wrap: wrap;
+  gap: 10px 20px;
+  align-items: center;
+  justify-content: space-between;
+  margin: 0 0 14px;
+  padding: 14px 20px;
+  border-color: var(--gold);
+  background: linear-gradient(100deg, #3a2d16, var(--card) 70%);
+}
+
 .finale h2 { margin: 0; color: var(--gold); font-size: 1.6rem }
 .finale p { margin: 0 }
 

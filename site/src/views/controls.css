@@ -1,14 +1,38 @@
-.controls { position: sticky; top: 0; z-index: 2; display: flex; flex-wrap: wrap; gap: 8px 12px; align-items: center; padding: 10px 12px 10px 16px; border-bottom: 1px solid var(--border); background: var(--card) }
+.controls {
+  position: sticky;
+  top: 0;
+  z-index: 2;
+  display: flex;
+  flex-wrap: wrap;
+  gap: 8px 12px;
+  align-items: center;
+  padding: 10px 12px 10px 16px;
+  border-bottom: 1px solid var(--border);
+  background: var(--card);
+}
 
 p { flex: 1; display: grid; min-width: 11rem; margin: 0; line-height: 1.3 }
 strong { font: 500 1.2rem var(--font-heading) }
 small { color: var(--muted-foreground) }
 
-.buttons { display: flex; flex-wrap: wrap; gap: 6px; justify-content: end; margin-inline-start: auto }
+.buttons {
+  display: flex;
+  flex-wrap: wrap;
+  gap: 6px;
+  justify-content: end;
+  margin-inline-start: auto;
+}
+
 .primary { min-width: 10.4rem }
 
 @media (width < 960px) {
-  .controls { position: fixed; inset: auto 0 0; gap: 6px; padding: 8px 10px; border-top: 1px solid var(--border) }
+  .controls {
+    position: fixed;
+    inset: auto 0 0;
+    gap: 6px;
+    padding: 8px 10px;
+    border-top: 1px solid var(--border);
+  }
 }
 
 @media (width < 560px) {

@@ -9,11 +9,26 @@ figure :global(canvas) { border-radius: 8px }
 figcaption { margin-top: 5px; color: var(--foreground); text-align: center }
 figcaption small { margin-inline-start: 8px; color: var(--gold) }
 
-ol { display: grid; grid-template-columns: repeat(3, 1fr); gap: 12px 24px; margin: 22px 0; padding: 0; list-style: none }
+ol {
+  display: grid;
+  grid-template-columns: repeat(3, 1fr);
+  gap: 12px 24px;
+  margin: 22px 0;
+  padding: 0;
+  list-style: none;
+}
+
 li { margin: 0; color: var(--muted-foreground); font-size: 0.92rem }
 li strong { display: block; color: var(--foreground); font: 500 1.2rem/1.5 var(--font-heading) }
 
-footer { display: flex; flex-wrap: wrap; gap: 10px; align-items: end; justify-content: end; margin: 0 }
+footer {
+  display: flex;
+  flex-wrap: wrap;
+  gap: 10px;
+  align-items: end;
+  justify-content: end;
+  margin: 0;
+}
 
 @media (width < 640px) {
   .guide { padding: 18px 16px }

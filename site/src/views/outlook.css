@@ -3,7 +3,16 @@
 
 h3 { margin: 0; font-size: 1.08rem }
 ol { margin: 0; padding: 0; list-style: none }
-li { display: flex; gap: 8px; align-items: center; margin: 0; font-size: 0.88rem; line-height: 1.25 }
+
+li {
+  display: flex;
+  gap: 8px;
+  align-items: center;
+  margin: 0;
+  font-size: 0.88rem;
+  line-height: 1.25;
+}
+
 small { display: block; color: var(--muted-foreground); font-size: 0.76rem }
 
 svg { width: 22px; height: 22px }

@@ -10,7 +10,14 @@
 
 .target.selected { background: #1a2342; box-shadow: inset 3px 0 var(--gold) }
 
-.name { display: grid; grid-template-columns: 48px minmax(0, 1fr); gap: 10px; align-items: center; text-align: start }
+.name {
+  display: grid;
+  grid-template-columns: 48px minmax(0, 1fr);
+  gap: 10px;
+  align-items: center;
+  text-align: start;
+}
+
 .name :global(canvas) { border-radius: 4px }
 .name span { display: grid; line-height: 1.2 }
 .name strong, .name small { overflow: hidden; text-overflow: ellipsis; white-space: nowrap }
@@ -31,7 +38,15 @@
 .hours .moonlit { background: rgb(226 232 245 / calc(0.12 + var(--lit) * 0.008)) }
 .hours time { position: absolute; bottom: 8px; translate: -50% 0 }
 
-.absent { display: flex; flex-wrap: wrap; gap: 2px 12px; margin: 10px 12px 0; color: var(--muted-foreground); font-size: 0.85rem }
+.absent {
+  display: flex;
+  flex-wrap: wrap;
+  gap: 2px 12px;
+  margin: 10px 12px 0;
+  color: var(--muted-foreground);
+  font-size: 0.85rem;
+}
+
 .absent button { color: inherit; font-size: inherit }
 
 @container (width < 700px) {

@@ -2,16 +2,52 @@
 
 .frame { position: relative; background: #000; overflow: hidden }
 
-hgroup { position: absolute; inset: 0 0 auto; margin: 0; padding: 12px 16px 28px; background: linear-gradient(#000c, #0000); text-shadow: 0 1px 4px #000 }
+hgroup {
+  position: absolute;
+  inset: 0 0 auto;
+  margin: 0;
+  padding: 12px 16px 28px;
+  background: linear-gradient(#000c, #0000);
+  text-shadow: 0 1px 4px #000;
+}
+
 hgroup h2 { font-size: 1.5rem; line-height: 1.15 }
 hgroup p { margin: 0; color: #ccd3e8; font-size: 0.85rem }
 
-.labels, .static { position: absolute; bottom: 10px; margin: 0; padding: 4px 12px; border-radius: 99px; background: #000b; font-size: 0.85rem }
+.labels, .static {
+  position: absolute;
+  bottom: 10px;
+  margin: 0;
+  padding: 4px 12px;
+  border-radius: 99px;
+  background: #000b;
+  font-size: 0.85rem;
+}
+
 .labels { right: 10px }
 .static { left: 50%; translate: -50%; white-space: nowrap }
 
-.circle { position: absolute; aspect-ratio: 1; translate: -50% -50%; border: 1px solid #7fdcb4b0; border-radius: 50%; pointer-events: none }
-.circle span { position: absolute; top: 100%; left: 50%; translate: -50% 2px; padding: 0 5px; border-radius: 4px; background: #000a; color: var(--found); font-size: 0.74rem; white-space: nowrap }
+.circle {
+  position: absolute;
+  aspect-ratio: 1;
+  translate: -50% -50%;
+  border: 1px solid #7fdcb4b0;
+  border-radius: 50%;
+  pointer-events: none;
+}
+
+.circle span {
+  position: absolute;
+  top: 100%;
+  left: 50%;
+  translate: -50% 2px;
+  padding: 0 5px;
+  border-radius: 4px;
+  background: #000a;
+  color: var(--found);
+  font-size: 0.74rem;
+  white-space: nowrap;
+}
 
 .circle.upper span { top: auto; bottom: 100%; translate: -50% -2px }
 
@@ -22,39 +58,100 @@ hgroup p { margin: 0; color: #ccd3e8; font-size: 0.85rem }
 
 @keyframes close-in { from { scale: 2.2; opacity: 0 } }
 
-.figures { display: grid; grid-template-columns: 1fr 1.2fr 1.2fr; gap: 8px; margin: 0; padding: 9px 16px }
+.figures {
+  display: grid;
+  grid-template-columns: 1fr 1.2fr 1.2fr;
+  gap: 8px;
+  margin: 0;
+  padding: 9px 16px;
+}
+
 .figures dt { color: var(--muted-foreground); font-size: 0.78rem; font-weight: 400 }
 .figures dd { margin: 0; font-size: 1.1rem; white-space: nowrap }
 .figures em { color: var(--gold); font-style: normal }
 
 .features, .prints { padding: 9px 16px 11px; border-top: 1px solid var(--border) }
 h3 { margin: 0; font-size: 1.08rem }
-h3 small { margin-inline-start: 10px; color: var(--muted-foreground); font: 0.78rem var(--font-sans) }
+
+h3 small {
+  margin-inline-start: 10px;
+  color: var(--muted-foreground);
+  font: 0.78rem var(--font-sans);
+}
+
 ul, ol { margin: 0; padding: 0; list-style: none }
 
-.features li { display: grid; grid-template-columns: 10.4rem minmax(1.5rem, 1fr) 3.2rem 6.2rem 3.3rem; gap: 6px; align-items: center; margin: 3px 0 0; font-size: 0.9rem; white-space: nowrap }
-.features p { margin: 5px 0 0; color: var(--muted-foreground); font-size: 0.85rem; font-style: italic }
+.features li {
+  display: grid;
+  grid-template-columns: 10.4rem minmax(1.5rem, 1fr) 3.2rem 6.2rem 3.3rem;
+  gap: 6px;
+  align-items: center;
+  margin: 3px 0 0;
+  font-size: 0.9rem;
+  white-space: nowrap;
+}
+
+.features p {
+  margin: 5px 0 0;
+  color: var(--muted-foreground);
+  font-size: 0.85rem;
+  font-style: italic;
+}
+
 .sigma, .when, .pay { text-align: end }
 .when { color: var(--muted-foreground); font-size: 0.82rem }
 .when.soon { color: var(--gold) }
 .confirmed :is(.when, .pay) { color: var(--found) }
 
-.meter { position: relative; height: 6px; border-radius: 3px; background: #ffffff14; overflow: hidden }
+.meter {
+  position: relative;
+  height: 6px;
+  border-radius: 3px;
+  background: #ffffff14;
+  overflow: hidden;
+}
+
 .meter i { position: absolute; inset-block: 0; background: var(--starlight) }
 .meter .planned { background: #f0c36d80 }
 .confirmed .meter i { background: var(--found) }
 
 .prints { display: grid; grid-template-columns: 1fr auto; gap: 8px; align-items: center }
 .prints ol { grid-column: 1 / -1; display: grid; grid-template-columns: repeat(5, 1fr); gap: 6px }
-.prints li { display: grid; align-content: space-between; margin: 0; padding: 4px 2px; border: 1px solid var(--border); border-radius: 6px; color: var(--muted-foreground); text-align: center; line-height: 1.3 }
+
+.prints li {
+  display: grid;
+  align-content: space-between;
+  margin: 0;
+  padding: 4px 2px;
+  border: 1px solid var(--border);
+  border-radius: 6px;
+  color: var(--muted-foreground);
+  text-align: center;
+  line-height: 1.3;
+}
+
 .prints li small { color: inherit; font-size: 0.74rem }
 .prints li span { margin-inline-start: 0.3em }
-.prints strong { display: flex; gap: 3px; align-items: center; justify-content: center; font-size: 0.9rem; font-weight: 500 }
+
+.prints strong {
+  display: flex;
+  gap: 3px;
+  align-items: center;
+  justify-content: center;
+  font-size: 0.9rem;
+  font-weight: 500;
+}
+
 .prints .ready { border-color: var(--gold); color: var(--gold) }
 .prints .sold strong { color: var(--found) }
 
 @container (width < 450px) {
-  .features li { grid-template-columns: minmax(0, 1fr) 3rem 5.6rem 2.8rem; gap: 2px 4px; margin-top: 7px }
+  .features li {
+    grid-template-columns: minmax(0, 1fr) 3rem 5.6rem 2.8rem;
+    gap: 2px 4px;
+    margin-top: 7px;
+  }
+
   .feature { white-space: normal }
   .meter { grid-area: 2 / 1 / auto / -1; height: 3px }
   h3 small, .prints li span { display: block; margin: 0 }

@@ -1,7 +1,22 @@
 .strip { display: flex; height: 34px; cursor: pointer; touch-action: pan-y; user-select: none }
 
-span { flex: 1; display: flex; align-items: end; margin-inline: 1px; border-radius: 3px; overflow: hidden; background: #ffffff0d }
-span.down { background: none; box-shadow: inset 0 -1px var(--border); border-radius: 0; cursor: default }
+span {
+  flex: 1;
+  display: flex;
+  align-items: end;
+  margin-inline: 1px;
+  border-radius: 3px;
+  overflow: hidden;
+  background: #ffffff0d;
+}
+
+span.down {
+  background: none;
+  box-shadow: inset 0 -1px var(--border);
+  border-radius: 0;
+  cursor: default;
+}
+
 i { flex: 1; min-height: 2px; background: var(--starlight); opacity: 0.62 }
 
 .taken i { opacity: 0.3 }
