@@ -46,3 +46,16 @@ test "a sensible player affords all the gear and finishes the survey in about a 
   expect 28 <= game.night_number <= 50
   expect Model.all.all(model => not game.gear.is_next(model))
 }
+
+test "a finished target keeps its place until dawn, and then goes to the foot of the chart" {
+  var game = Game(1)
+  while not game.pictures[0].is_complete() {
+    game.begin_next_night()
+    fill_night(edit game, 0)
+    while not game.is_dawn() { game.pass_slot() }
+  }
+
+  expect listed(game) == [0, 1, 2, 3, 4, 5, 6, 7]
+  game.begin_next_night()
+  expect listed(game) == [1, 2, 3, 4, 5, 6, 7, 0]
+}

@@ -1,5 +1,6 @@
 import test_tabs { BrowserTab, css }
 import ../helpers { known_game, open_game }
+import ../rules/moon
 
 with test_tabs
 
@@ -42,4 +43,14 @@ test "a target's path turns gold where it's booked" {
   expect tab.color_at(css(canvas), x, y).r < 150
   tab.click("Another hour on Saffron Galaxy")
   expect tab.color_at(css(canvas), x, y).r > 200
+}
+
+test "a waxing crescent is lit on its western edge, toward the sunset" {
+  game = known_game()
+  tab = open_game(game)
+  at = heavens.project(moon.place(game.night).direction(game.night, F64(game.night.dusk())))
+  scale = tab.bounding_box(css(canvas)).width / heavens.width
+  reds =
+    [-8.5, 0.0, 8.5].map(step => tab.color_at(css(canvas), (at.x + step) * scale, at.y * scale).r)
+  expect reds.map(red => red > 180) == [false, false, true]
 }

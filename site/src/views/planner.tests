@@ -67,3 +67,17 @@ test "the chart has the famous targets and two smudges, and gives no smudge away
     == ["Barred spiral galaxy", "Something reddish", "Something reddish"]
   expect tab.texts(css(".absent button")) == ["Clover Galaxy (best in February)"]
 }
+
+// The galaxy's first slot is seen through air that lets 12 percent by, and its best through 93.
+test "each bar is as tall as its light, and the Moon's band ends when it sets" {
+  tab = open_game(known_game())
+  bars = tab.bounding_boxes(css(".target.selected .strip i"))
+  full = tab.bounding_box(strip_of(0)).height
+  expect (bars[0].height / full).is_near(0.12, 0.015)
+    and (bars[12].height / full).is_near(0.93, 0.015)
+
+  // A four-day moon sets soon after dusk.
+  expect tab.count(css(".hours .moonlit")) == 1
+    and tab.count(css(".hours .moonlit:first-child")) == 1
+  expect tab.texts(css(".hours time")) == ["20:00", "22:00", "00:00", "02:00", "04:00"]
+}

@@ -98,3 +98,38 @@ test "the galaxy is drawn from its own light, and its finds are circled" {
   wait(1s)
   expect brightness(tab, 0.5, 0.5) < 100 and tab.count(css(".circle")) == 0
 }
+
+test "a meter fills toward five sigma" {
+  set_time_limit(60s)
+  tab = open_game(after_best_hour())
+  full = tab.bounding_boxes(css(".meter"))[0].width
+  bars = tab.bounding_boxes(css(".meter i:not(.planned)"))
+  percents = bars.map(bar => (100.0 * bar.width / full).round())
+  expect percents == [100.0, 82.0, 52.0, 38.0, 26.0]
+}
+
+test "the circle for the newborn stars is round the pink clouds where they are" {
+  set_time_limit(60s)
+  var game = known_game()
+  for _ in 0..8 {
+    game.begin_next_night()
+    observe(edit game, 0)
+  }
+
+  tab = open_game(game)
+  wait(1s)
+  frame = tab.bounding_box(css("#picture"))
+  circle = tab.bounding_box(css(".circle", text: "Newborn stars"))
+  (x, y) = (circle.x + circle.width / 2.0 - frame.x, circle.y + circle.height / 2.0 - frame.y)
+
+  // The clouds are scattered, with the blue of the arm between them.
+  var reddest = 0
+  for across in -6..=6 by 3 {
+    for down in -6..=6 by 3 {
+      seen = tab.color_at(css("#picture"), x + F64(across), y + F64(down))
+      reddest = max(reddest, seen.r - seen.g)
+    }
+  }
+
+  expect reddest > 60
+}
