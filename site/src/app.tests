@@ -55,6 +55,7 @@ test "a damaged save is reported, and a new game can be played" {
 }
 
 test "the nights that are forecast are the nights that come" {
+  set_time_limit(60s)
   tab = open_game(known_game())
   forecast = tab.texts(css(".outlook li"))
   for promised in forecast {

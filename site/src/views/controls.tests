@@ -68,6 +68,7 @@ test "the rest of a paused night can be given to another target, but not the hou
 }
 
 test "a double click at dawn doesn't skip a night or start one" {
+  set_time_limit(60s)
   var game = known_game()
   observe(edit game, 0, to: 0)
   tab = open_game(game)

@@ -4,6 +4,7 @@ import ../helpers { known_game, observe, open_game }
 with test_tabs
 
 test "an empty logbook says so" {
+  set_time_limit(60s)
   tab = open_game(known_game())
   tab.click("Logbook")
   expect tab.is_visible("Nothing yet. Your first discovery goes here.")

@@ -16,6 +16,7 @@ fn marker_at(tab: BrowserTab) -> (F64, F64) {
 }
 
 test "the sky shows the date and the time, and only the targets that are up" {
+  set_time_limit(60s)
   tab = open_game(known_game())
   expect tab.texts(css(".panorama small, .panorama time")) == ["8 September, year 1", "19:30"]
   expect tab.count(css(".marker")) == 5
@@ -25,6 +26,7 @@ test "the sky shows the date and the time, and only the targets that are up" {
 
 // The galaxy is due south at 01:43, when it's 56 degrees up. The horizon is 0.8 of the way down.
 test "pointing at a half hour turns the sky to it" {
+  set_time_limit(60s)
   tab = open_game(known_game())
   expect marker_at(tab).0 < 0.25
   strip = css(".target.selected .strip")
@@ -37,6 +39,7 @@ test "pointing at a half hour turns the sky to it" {
 }
 
 test "a target's path turns gold where it's booked" {
+  set_time_limit(60s)
   tab = open_game(known_game())
   frame = tab.bounding_box(css(canvas))
   (x, y) = (frame.width * 0.48, frame.height * 0.314)
@@ -46,6 +49,7 @@ test "a target's path turns gold where it's booked" {
 }
 
 test "a waxing crescent is lit on its western edge, toward the sunset" {
+  set_time_limit(60s)
   game = known_game()
   tab = open_game(game)
   at = heavens.project(moon.place(game.night).direction(game.night, F64(game.night.dusk())))

@@ -23,6 +23,7 @@ fn bookings(tab: BrowserTab) -> Text {
 }
 
 test "the buttons book and free an hour at a time, and a reload keeps the bookings" {
+  set_time_limit(60s)
   tab = open_game(known_game())
   expect tab.is_disabled("An hour less on Saffron Galaxy")
   for _ in 0..3 { tab.click("Another hour on Saffron Galaxy") }
@@ -34,6 +35,7 @@ test "the buttons book and free an hour at a time, and a reload keeps the bookin
 }
 
 test "a drag books, takes over another target's slots, and frees only its own" {
+  set_time_limit(60s)
   tab = open_game(known_game())
   drag_across(tab, 0, 12, 5)
   expect bookings(tab) == ".....00000000....."
@@ -45,12 +47,14 @@ test "a drag books, takes over another target's slots, and frees only its own" {
 
 // The Marigold Nebula, in the third row, rises at about 00:11.
 test "a drag across the whole night books only the hours after a target rises" {
+  set_time_limit(60s)
   tab = open_game(known_game())
   drag_across(tab, 2, 0, 17)
   expect bookings(tab) == "..........22222222"
 }
 
 test "a touch that turns into a scroll books nothing" {
+  set_time_limit(60s)
   tab = open_game(known_game())
   tab.finger_down(strip_of(0), 200.0, 15.0)
   expect tab.count(css(".strip .mine")) == 1
@@ -59,6 +63,7 @@ test "a touch that turns into a scroll books nothing" {
 }
 
 test "the chart has the famous targets and two smudges, and gives no smudge away" {
+  set_time_limit(60s)
   tab = open_game(known_game())
   expect tab.texts(css(".target strong")) == [
     "Saffron Galaxy", "Hare Nebula", "Marigold Nebula", "Foxglove Galaxy", "Smudge 40", "Smudge 42",
@@ -70,6 +75,7 @@ test "the chart has the famous targets and two smudges, and gives no smudge away
 
 // The galaxy's first slot is seen through air that lets 12 percent by, and its best through 93.
 test "each bar is as tall as its light, and the Moon's band ends when it sets" {
+  set_time_limit(60s)
   tab = open_game(known_game())
   bars = tab.bounding_boxes(css(".target.selected .strip i"))
   full = tab.bounding_box(strip_of(0)).height

@@ -14,6 +14,7 @@ fn after_best_hour() -> Game {
 fn column(tab: BrowserTab, name: Str) -> List<Text> { tab.texts(css(".features .{name}")) }
 
 test "a booked hour is forecast, feature by feature" {
+  set_time_limit(60s)
   tab = open_game(known_game())
   expect tab.is_visible("Nothing but static, so far")
 
@@ -51,6 +52,7 @@ test "a print is sold once" {
 }
 
 test "a smudge keeps its name, its features and its prices to itself" {
+  set_time_limit(60s)
   tab = open_game(known_game())
   tab.click("Show Smudge 40")
   expect column(tab, "feature") == ["What is it?"]

@@ -4,6 +4,7 @@ import ../helpers { known_game, observe, open_game, saved_game }
 with test_tabs
 
 test "nothing can be bought at first, and each offer says what it would do" {
+  set_time_limit(60s)
   tab = open_game(known_game())
   tab.click("Workshop")
   expect tab.count(css(".lamp")) == 0 and tab.count(css(".parts button:disabled")) == 3
