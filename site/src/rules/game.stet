@@ -189,6 +189,15 @@ pub fn Game.buy(edit self, model: Model) {
     identical(self, old self)
   }
 
+  // What's bought gives more light to every target, in every half hour that it's up.
+  claim if @cash < old @cash {
+    every id in 0..@pictures.size {
+      every slot in 0..@bookings.size {
+        (old self).forecast(id, slot) == 0 or @forecast(id, slot) > (old self).forecast(id, slot)
+      }
+    }
+  }
+
   if not @can_buy(model) { return }
   @gear = @gear.upgraded(model)
   @cash -= model.price

@@ -9,6 +9,22 @@ test "a high target under a dark sky gives nearly all that the gear can collect"
   expect in_slot(high, :starlight, Gear {}, moonless, 12) == 225 * 99 * 100 / 120
 }
 
+test "each upgrade gathers light faster by its area or its noise, up to the best gear" {
+  var gear = Gear {}, lights = List<Int>()
+  for model in Model.all.sorted_by(model => model.price) {
+    if not gear.is_next(model) { continue }
+    gear = gear.upgraded(model)
+    lights.push(in_slot(high, :starlight, gear, moonless, 12))
+  }
+
+  // These are the mirror's width squared, and the camera's noise plus the site's.
+  ratings = [
+    (225, 90), (400, 90), (400, 55), (900, 55), (900, 37),
+    (900, 18), (2_025, 18), (2_025, 10), (4_900, 10),
+  ]
+  expect lights == ratings.map(((area, noise)) => area * 99 * 100 / noise)
+}
+
 test "a target 30 degrees up is seen through twice the air, and gives 70 percent" {
   low = Place { best_day: 338.8, declination: -15.0 }
   expect in_slot(low, :starlight, Gear {}, moonless, 12) == 225 * 70 * 100 / 120
