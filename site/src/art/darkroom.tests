@@ -25,3 +25,16 @@ test "twice the clarity leaves half the grain" {
   grain = [40.0, 80.0, 160.0].map(clarity => measure(darkroom.develop(evenly_lit(0.4), clarity)).1)
   expect (grain[0] / grain[1]).is_near(2.0, 0.15) and (grain[1] / grain[2]).is_near(2.0, 0.15)
 }
+
+// A noisy picture is dimmed, so what grows is how far a shape stands out from the grain.
+test "twice the clarity makes a shape stand out twice as far, from the first half hour on" {
+  darkroom = Darkroom()
+  contrasts = [2.5, 5.0, 10.0, 20.0, 40.0].map(clarity => {
+    levels = [0.3, 0.4, 0.5].map(level => measure(darkroom.develop(evenly_lit(level), clarity)))
+    (levels[2].0 - levels[0].0) / levels[1].1
+  })
+
+  for at in 1..contrasts.size {
+    expect (contrasts[at] / contrasts[at - 1]).is_near(2.0, 0.15)
+  }
+}

@@ -17,10 +17,27 @@ pub Picture is Json
 
 pub fn Picture.new(take target: Target) -> Picture { Picture { target } }
 
-pub fn Picture.clarity_tenths(self) -> Int { clarity_tenths(@light, @target.faintness) }
+// The figure that the player is shown, which is rounded down.
+pub fn Picture.clarity_tenths(self) -> Int {
+  claim result >= 0
+  claim result * result * @target.faintness <= 100 * @light
+  claim (result + 1) * (result + 1) * @target.faintness > 100 * @light
+
+  clarity_tenths(@light, @target.faintness)
+}
 
 // The same without rounding, for drawing. `coming` is light that hasn't been stacked yet.
 pub fn Picture.clarity(self, coming: F64 = 0.0) -> F64 {
+  // What's drawn is the figure that's shown, to within its last digit.
+  claim if coming == 0.0 {
+    F64(@clarity_tenths()) - 0.001 <= 10.0 * result <= F64(@clarity_tenths()) + 1.001
+  }
+
+  // Light that's coming is drawn as it will be once it's stacked.
+  claim if 0.0 <= coming <= 1e15 {
+    (result * result * F64(@target.faintness)).is_near(F64(@light) + coming, 1e-9 * (F64(@light) + coming + 1.0))
+  }
+
   ((F64(@light) + coming) / F64(@target.faintness)).sqrt()
 }
 

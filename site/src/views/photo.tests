@@ -1,0 +1,75 @@
+import test_tabs { BrowserTab, becomes_true, css, wait }
+import ../helpers { known_game, observe, open_game, saved_game }
+import ../rules/game { Game }
+import ../rules/gear { Model }
+
+with test_tabs
+
+// A game in which the first galaxy has reached at least some clarity. Its faintness is 300.
+fn polished_to(clarity: Int) -> Game {
+  var game = known_game()
+  while game.pictures[0].light < 300 * clarity * clarity {
+    for model in Model.all { game.buy(model) }
+    game.begin_next_night()
+    observe(edit game, 0)
+    game.sell_prints(0)
+  }
+
+  game
+}
+
+// Some pixels along a canvas's diagonal, by column and row.
+fn samples(width: Int) -> List<(Int, Int)> {
+  List.filled_by(12, step => (width * (step + 2) / 16, width * 3 / 4 * (step + 2) / 16))
+}
+
+fn greens_shown(tab: BrowserTab, canvas: Str, width: Int) -> List<Int> {
+  scale = tab.bounding_box(css(canvas)).width / F64(width)
+  samples(width).map(((column, row)) => {
+    tab.color_at(css(canvas), (F64(column) + 0.5) * scale, (F64(row) + 0.5) * scale).g
+  })
+}
+
+fn greens_developed(target: Target, width: Int, clarity: F64) -> List<Int> {
+  pixels = Darkroom().develop(painter.paint(target, width), clarity)
+  samples(width).map(((column, row)) => Int(pixels[(row * width + column) * 4 + 1]))
+}
+
+test "every canvas is developed at the clarity that's shown beside it" {
+  set_time_limit(120s)
+  game = polished_to(each(10, 160))
+  target = game.pictures[0].target
+  clarity = (F64(game.pictures[0].light) / 300.0).sqrt()
+  tab = open_game(game)
+  wait(1s)
+  figure = tab.texts(css(".figures dd"))[1].to_float() else panic("no clarity is shown")
+  expect figure <= clarity < figure + 0.1
+  expect greens_shown(tab, "#picture", 600) == greens_developed(target, 600, clarity)
+
+  // A smaller picture is smoother, by the square root of how much smaller it is.
+  expect greens_shown(tab, ".target.selected canvas", 96)
+    == greens_developed(target, 96, clarity * 2.5)
+  tab.click("Gallery")
+  wait(1s)
+  expect greens_shown(tab, ".wall li:first-child canvas", 320)
+    == greens_developed(target, 320, clarity * 1.875.sqrt())
+  tab.click("Open Saffron Galaxy")
+  wait(1s)
+  expect greens_shown(tab, "#closeup", 960) == greens_developed(target, 960, clarity)
+}
+
+test "a half hour clears only its own picture, and if it's cut short, leaves nothing behind" {
+  set_time_limit(60s)
+  var game = known_game()
+  game.book(0, 0)
+  tab = open_game(game)
+  static = greens_shown(tab, "#picture", 600)
+  tab.click("Start observing")
+  expect becomes_true(1s, () => not tab.is_visible("Nothing but static, so far"))
+  tab.click("Show Hare Nebula")
+  expect tab.is_visible("Nothing but static, so far")
+  tab.click("Show Saffron Galaxy")
+  tab.click("Pause")
+  wait(5s)
+  expect saved_game(tab) == game and greens_shown(tab, "#picture", 600) == static
+}
