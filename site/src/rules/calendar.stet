@@ -42,6 +42,11 @@ pub proof fn slots_fill_the_night(night: Night) {
   claim night.start_of(0) == night.dusk()
   claim night.start_of(night.slot_count()) == night.dawn()
   claim night.dawn() - night.dusk() == night.dark_minutes()
+  claim every slot in 0..night.slot_count() {
+    night.start_of(slot + 1) == night.start_of(slot) + 30
+  }
+
+  claim 5 * 60 <= night.dark_minutes() <= 12 * 60
 }
 
 // Such as "8 September".
@@ -68,4 +73,18 @@ test "a June night is short, and a December night is long" {
   expect (clock_time(june.dusk()), clock_time(june.dawn())) == ("21:30", "02:30")
   expect (clock_time(december.dusk()), clock_time(december.dawn())) == ("18:00", "06:00")
   expect (june.slot_count(), december.slot_count()) == (10, 24)
+}
+
+test "every day of a later year has its date, and its month's hours of darkness" {
+  lengths = [31, 28, 31, 30, 31, 30, 31, 31, 30, 31, 30, 31]
+  hours = [12, 11, 10, 8, 7, 5, 6, 7, 9, 10, 11, 12]
+  var day = 40 * 365
+  for at, month in Month.all {
+    for date in 1..=lengths[at] {
+      night = Night { day }
+      expect night.date() == "{date} {month.title}" and night.year() == 41
+      expect night.dark_minutes() == hours[at] * 60
+      day += 1
+    }
+  }
 }

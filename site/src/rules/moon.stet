@@ -56,3 +56,15 @@ test "a first quarter is up in the evening, a last quarter by dawn, and a full m
 
   expect is_up == [(true, false), (true, true), (false, true)]
 }
+
+test "a full moon rides high in December and low in June, opposite the Sun" {
+  (december, june) = (Night { day: 350 }, Night { day: 172 })
+  expect percent_lit(december) == 100 and percent_lit(june) == 100
+  expect place(december).direction(december, 0.0).altitude().is_near(45.0 + 23.4, 0.5)
+  expect place(june).direction(june, 0.0).altitude().is_near(45.0 - 23.4, 0.5)
+}
+
+test "the Moon keeps its cycle of 29.53 days for a century" {
+  // The first new moon is on day 10, and 1,200 cycles take 35,436 days.
+  expect [0, 5, 10, 15].map(later => percent_lit(Night { day: 35_446 + later })) == [0, 26, 76, 100]
+}

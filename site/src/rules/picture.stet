@@ -35,7 +35,10 @@ pub fn Picture.clarity(self, coming: F64 = 0.0) -> F64 {
 
   // Light that's coming is drawn as it will be once it's stacked.
   claim if 0.0 <= coming <= 1e15 {
-    (result * result * F64(@target.faintness)).is_near(F64(@light) + coming, 1e-9 * (F64(@light) + coming + 1.0))
+    (result * result * F64(@target.faintness)).is_near(
+      F64(@light) + coming,
+      1e-9 * (F64(@light) + coming + 1.0),
+    )
   }
 
   ((F64(@light) + coming) / F64(@target.faintness)).sqrt()
