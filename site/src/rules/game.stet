@@ -4,7 +4,7 @@ import json { Json }
 import random
 import ./calendar { Night, slot_minutes }
 import ./catalog
-import ./gear { Gear, Model }
+import ./gear { Gear, Model, Part }
 import ./light
 import ./picture { Picture }
 import ./target { Feature }
@@ -37,6 +37,8 @@ pub type Game {
   claim @booked_minutes() <= @night.dark_minutes()
   // Every dollar came from one bounty for a confirmed feature, or one sale of an edition.
   claim @cash >= 0 and @cash + @spent == @pictures.sum(picture => picture.earnings())
+  // What's been spent is the price of the gear, with no model skipped or paid for twice.
+  claim @spent == @gear.cost()
   // No id is out of range.
   claim not @pictures.is_empty()
   claim every booking in @bookings { (booking else 0) < @pictures.size }
@@ -48,8 +50,9 @@ pub type Game {
   claim every method {
     @night.day > old @night.day or (@night == old @night and @slots_passed >= old @slots_passed)
   }
-  // Money leaves only for an upgrade.
+  // Only a purchase takes money away, or changes the gear.
   claim every method except [buy] { @spent == old @spent and @cash >= old @cash }
+  claim every method except [buy] { @gear == old @gear }
 
 pub Game is Json
 
@@ -179,7 +182,15 @@ pub fn Game.sell_prints(edit self, id: TargetId) {
   }
 }
 
-pub fn Game.can_buy(self, model: Model) -> Bool { @gear.is_next(model) and model.price <= @cash }
+pub fn Game.can_buy(self, model: Model) -> Bool {
+  // It's the very next model of its part, and the last dollar may go on it.
+  claim result
+    == (model.price <= @cash and [@gear.mirror, @gear.camera, @gear.site].any(fitted => {
+      fitted.part == model.part and fitted.rank + 1 == model.rank
+    }))
+
+  @gear.is_next(model) and model.price <= @cash
+}
 
 pub fn Game.buy(edit self, model: Model) {
   claim identical(@pictures, old @pictures)
@@ -189,8 +200,15 @@ pub fn Game.buy(edit self, model: Model) {
     identical(self, old self)
   }
 
+  // The other two parts stay as they were, and so does all but the gear and the money.
+  claim every part: Part {
+    part == model.part or @gear.fitted(part) == (old self).gear.fitted(part)
+  }
+
+  claim identical(self, Game { ..old self, gear: @gear, cash: @cash, spent: @spent })
+
   // What's bought gives more light to every target, in every half hour that it's up.
-  claim if @cash < old @cash {
+  claim if (old self).can_buy(model) {
     every id in 0..@pictures.size {
       every slot in 0..@bookings.size {
         (old self).forecast(id, slot) == 0 or @forecast(id, slot) > (old self).forecast(id, slot)

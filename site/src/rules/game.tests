@@ -84,10 +84,13 @@ test "whatever is done, the logbook accounts for the money, and a save reads bac
   expect json.try_decode<Game>(json.encode(game)) == game
 }
 
-test "a save whose cash has been tampered with is refused" {
+test "a save whose cash or gear has been tampered with is refused" {
   var game = Game(1)
   observe_all_night(edit game, spiral)
   saved = json.encode(game)
   expect saved.contains(`"cash":170`)
   expect json.try_decode<Game>(saved.replace(`"cash":170`, `"cash":999`)) is none
+  expect json.try_decode<Game>(saved.replace(`"cash":170,"spent":0`, `"cash":9170,"spent":-9000`))
+    is none
+  expect json.try_decode<Game>(saved.replace("mirror_15", "mirror_70")) is none
 }

@@ -52,6 +52,11 @@ pub fn Gear.upgraded(self, model: Model) -> Gear {
   }
 }
 
+// What it cost to get here, which is the price of each fitted model and of all those before it.
+pub fn Gear.cost(self) -> Int {
+  Model.all.sum(model => if model.rank <= @fitted(model.part).rank { model.price } else { 0 })
+}
+
 pub fn Gear.area(self) -> Int { @mirror.rating * @mirror.rating }
 pub fn Gear.noise(self) -> Int { @camera.rating + @site.rating }
 

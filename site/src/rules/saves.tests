@@ -1,0 +1,43 @@
+// What a saved game has to hold, if it's to be read.
+import json
+import ./game { Game }
+
+// The first version of the page saved this, in the middle of a night. Never make it afresh.
+const night_25: [u8] = embed "golden/night_25.json"
+
+fn old_save() -> Text { night_25.utf8_lossy().trim() }
+
+// The old save, with some of its text replaced.
+fn forged(changes: [(Str, Str)]) -> Game? {
+  var text = old_save()
+  for (before, after) in changes {
+    if text.split_text(before).size != 2 { panic("{before} isn't in the save just once") }
+    text = text.replace(before, after)
+  }
+
+  json.try_decode<Game>(text)
+}
+
+test "a game that the first version saved is read whole, and plays on" {
+  var game = forged([]) else panic("the save was refused")
+  expect json.encode(game) == old_save()
+  expect (game.night_number, game.cash, game.discovery_count()) == (25, 3_383, 57)
+  while not game.is_dawn() { game.pass_slot() }
+  expect json.try_decode<Game>(json.encode(game)) == game
+}
+
+test "a save is refused if its gear wasn't paid for, or its spending bought nothing" {
+  (mirror, money) = (`"mirror":"mirror_45"`, `"cash":3383,"spent":7370`)
+  expect forged([(mirror, `"mirror":"mirror_70"`)]) is none
+  expect forged([(mirror, `"mirror":"mirror_30"`)]) is none
+  expect forged([(mirror, `"mirror":"hilltop"`)]) is none
+  expect forged([(money, `"cash":10753,"spent":0`)]) is none
+  expect forged([(money, `"cash":19753,"spent":-9000`)]) is none
+  expect forged([(money, `"cash":3382,"spent":7371`)]) is none
+
+  // The last mirror costs 3,500, which is more than there is.
+  expect forged([(mirror, `"mirror":"mirror_70"`), (money, `"cash":-117,"spent":10870`)]) is none
+
+  // The player might not have bought the 45 cm mirror, which costs 1,800.
+  expect forged([(mirror, `"mirror":"mirror_30"`), (money, `"cash":5183,"spent":5570`)]) is not none
+}
