@@ -43,6 +43,22 @@ pub type Game {
   claim not @pictures.is_empty()
   claim every booking in @bookings { (booking else 0) < @pictures.size }
   claim every entry in @logbook { entry.id < @pictures.size }
+  // The logbook has one line for each confirmed feature, at its bounty, and none for any other.
+  claim every entry in @logbook { is_earned(entry, @pictures[entry.id]) }
+  // allow(slow-guard): a sky has 18 pictures, and a logbook ends at about 160 lines.
+  claim every id, picture in @pictures {
+    every feature in picture.target.features {
+      times_paid(@logbook, id, feature) == if picture.is_confirmed(feature) { 1 } else { 0 }
+    }
+  }
+  // Its sales of each picture add up to one price for each edition that's been sold.
+  // allow(slow-guard): as above.
+  claim every id, picture in @pictures { sales_logged(@logbook, id) == picture.print_sales() }
+  // It runs in order of the nights that have been, and no line is ever changed or taken out.
+  claim @night_number >= 1
+  claim every entry in @logbook { 1 <= entry.night_number <= @night_number }
+  claim every at in 1..@logbook.size { @logbook[at - 1].night_number <= @logbook[at].night_number }
+  claim every method { is_continued((old self).logbook, @logbook, @night_number) }
   // Nothing, whether an upgrade or anything else, takes an exposure away.
   claim every method { keeps_exposures((old self).pictures, @pictures) }
   // Light comes only from a slot going by, and no slot comes round again.
@@ -62,6 +78,28 @@ spec fn keeps_exposures(before: [Picture], after: [Picture]) -> Bool {
       and after[id].light >= before[id].light
       and after[id].minutes >= before[id].minutes
   }
+}
+
+spec fn is_earned(entry: Entry, picture: Picture) -> Bool {
+  match entry.event {
+    :confirmed(feature) =>
+      picture.target.features.has(feature) and entry.pay == picture.target.bounty(feature)
+    :sold_prints => entry.pay > 0
+  }
+}
+
+spec fn times_paid(logbook: [Entry], id: Int, feature: Feature) -> Int {
+  logbook.count(entry => entry.id == id and entry.event == :confirmed(feature))
+}
+
+spec fn sales_logged(logbook: [Entry], id: Int) -> Int {
+  logbook.sum(entry => if entry.id == id and entry.event == :sold_prints { entry.pay } else { 0 })
+}
+
+spec fn is_continued(before: [Entry], after: [Entry], tonight: Int) -> Bool {
+  after.size >= before.size
+    and after[..before.size] == before
+    and every at in before.size..after.size { after[at].night_number == tonight }
 }
 
 pub fn Game.new(seed: u32) -> Game {
@@ -155,9 +193,20 @@ pub fn Game.pass_slot(edit self) {
     target = @pictures[id].target
     @cash += confirmed.sum(feature => target.bounty(feature))
     night_number = @night_number
-    @logbook += confirmed.map(feature => {
+    lines = confirmed.map(feature => {
       Entry { night_number, id, event: :confirmed(feature), pay: target.bounty(feature) }
     })
+
+    prove every feature: Feature {
+      times_paid(lines, id, feature) == confirmed.count(it => it == feature)
+    }
+
+    prove every other in 0..@pictures.size {
+      every feature: Feature { other == id or times_paid(lines, other, feature) == 0 }
+    }
+
+    prove every other in 0..@pictures.size { sales_logged(lines, other) == 0 }
+    @logbook += lines
   }
 
   @slots_passed = slot + 1
@@ -208,12 +257,15 @@ pub fn Game.buy(edit self, model: Model) {
   claim identical(self, Game { ..old self, gear: @gear, cash: @cash, spent: @spent })
 
   // What's bought gives more light to every target, in every half hour that it's up.
-  claim if (old self).can_buy(model) {
-    every id in 0..@pictures.size {
-      every slot in 0..@bookings.size {
-        (old self).forecast(id, slot) == 0 or @forecast(id, slot) > (old self).forecast(id, slot)
+  claim every id in 0..@pictures.size {
+    every slot in 0..@bookings.size {
+      if (old self).can_buy(model) and (old self).forecast(id, slot) > 0 {
+        @forecast(id, slot) > (old self).forecast(id, slot)
       }
     }
+  } by {
+    spec target = @pictures[id].target
+    light.upgrades_add_light(old @gear, model, target.place, target.kind.glow, @night, slot)
   }
 
   if not @can_buy(model) { return }

@@ -38,7 +38,14 @@ fn collected(gear: Gear, clearness: Percent, glare: Glare) -> Size {
 
 // Money is never wasted. After any upgrade, every half hour that gave light gives more, however low
 // the target and however bright the Moon.
-pub proof fn upgrades_add_light(gear: Gear, model: Model) {
+pub proof fn upgrades_add_light(
+  gear: Gear,
+  model: Model,
+  place: Place,
+  glow: Glow,
+  night: Night,
+  slot: Int,
+) {
   require gear.is_next(model)
 
   spec better = gear.upgraded(model)

@@ -99,6 +99,12 @@ pub fn Picture.expose(edit self, gained: Size) -> List<Feature> {
   claim identical(@target, old @target) and @printed_light == old @printed_light
   claim result
     == @target.features.filter(it => @is_confirmed(it) and not (old self).is_confirmed(it))
+  claim every feature in @target.features {
+    result.count(it => it == feature)
+      == if @is_confirmed(feature) and not (old self).is_confirmed(feature) { 1 } else { 0 }
+  }
+
+  claim @print_sales() == (old self).print_sales()
   claim @earnings() == (old self).earnings() + result.sum(it => @target.bounty(it))
 
   before = copy self

@@ -41,3 +41,47 @@ test "a save is refused if its gear wasn't paid for, or its spending bought noth
   // The player might not have bought the 45 cm mirror, which costs 1,800.
   expect forged([(mirror, `"mirror":"mirror_30"`), (money, `"cash":5183,"spent":5570`)]) is not none
 }
+
+// These are the fourth line of the old save's logbook, the seventh, and the last.
+const arms = `{"night_number":1,"id":0,"event":{"confirmed":"arms"},"pay":36}`
+const first_sale = `{"night_number":1,"id":0,"event":"sold_prints","pay":36}`
+const last_sale = `{"night_number":24,"id":4,"event":"sold_prints","pay":138}`
+
+fn with_line_changed(line: Str, before: Str, after: Str) -> Game? {
+  forged([(line, line.replace(before, after))])
+}
+
+test "a save is refused if a line of its logbook is changed, left out or repeated" {
+  line = each(arms, first_sale)
+  expect with_line_changed(line, `"pay":36`, `"pay":37`) is none
+  expect with_line_changed(line, `"pay":36`, `"pay":35`) is none
+  expect with_line_changed(line, `"id":0`, `"id":1`) is none
+  expect with_line_changed(line, `"id":0`, `"id":18`) is none
+  expect forged([("{line},", "")]) is none
+  expect forged([(line, "{line},{line}")]) is none
+}
+
+test "a save is refused if its logbook has the right total, and the wrong lines" {
+  dearer = arms.replace(`"pay":36`, `"pay":46`)
+  expect forged([(arms, dearer), (first_sale, first_sale.replace(`"pay":36`, `"pay":26`))]) is none
+  expect forged([(first_sale, arms)]) is none
+  expect forged([(arms, first_sale)]) is none
+
+  // A shell pays what arms do, but this galaxy has none.
+  expect with_line_changed(arms, "arms", "shell") is none
+  (gain, loss) =
+    (first_sale.replace(`"pay":36`, `"pay":37`), first_sale.replace(`"pay":36`, `"pay":-1`))
+  expect forged([(first_sale, "{gain},{loss}")]) is none
+}
+
+test "a save is refused if its logbook is out of order, or runs into the future" {
+  expect with_line_changed(arms, `"night_number":1`, `"night_number":2`) is none
+  expect with_line_changed(last_sale, `"night_number":24`, `"night_number":26`) is none
+  expect with_line_changed(last_sale, `"night_number":24`, `"night_number":25`) is not none
+}
+
+test "a save is refused, without a panic, if its logbook's pay overflows" {
+  huge = first_sale.replace(`"pay":36`, `"pay":9223372036854775807`)
+  expect forged([(first_sale, "{huge},{huge},{first_sale.replace(`"pay":36`, `"pay":38`)}")])
+    is none
+}
