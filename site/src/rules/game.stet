@@ -66,6 +66,10 @@ pub type Game {
   claim every method {
     @night.day > old @night.day or (@night == old @night and @slots_passed >= old @slots_passed)
   }
+  // No move books a target that's down or off the chart, or rewrites an hour that's gone.
+  claim every method { @books_fairly_since(old self) }
+  // The weather is never rolled again.
+  claim every method { @seed == old @seed }
   // Only a purchase takes money away, or changes the gear.
   claim every method except [buy] { @spent == old @spent and @cash >= old @cash }
   claim every method except [buy] { @gear == old @gear }
@@ -77,6 +81,14 @@ spec fn keeps_exposures(before: [Picture], after: [Picture]) -> Bool {
     identical(after[id].target, before[id].target)
       and after[id].light >= before[id].light
       and after[id].minutes >= before[id].minutes
+  }
+}
+
+spec fn Game.books_fairly_since(self, before: Game) -> Bool {
+  every slot, booking in @bookings {
+    is_kept = @night == before.night and before.bookings.get(slot) == some(booking)
+    is_gone = @night == before.night and slot < before.slots_passed
+    is_kept or (not is_gone and if booking is some(id) { @is_charted(id) and @is_up_in(id, slot) })
   }
 }
 
@@ -104,16 +116,31 @@ spec fn is_continued(before: [Entry], after: [Entry], tonight: Int) -> Bool {
 
 pub fn Game.new(seed: u32) -> Game {
   // Every target begins as static.
-  claim result.pictures.all(picture => picture.light == 0)
+  claim result.pictures.all(picture => picture.light == 0 and picture.minutes == 0)
+  claim result.cash == 0 and result.gear == Gear {} and result.logbook.is_empty()
+  claim result.night_number == 1 and result.is_fresh_night()
 
   pictures = catalog.targets(seed).map(target => Picture(target))
   if pictures.is_empty() { panic("the catalog has no targets") }
   Game { seed, night: first_night, bookings: List.filled(first_night.slot_count(), none), pictures }
 }
 
-pub fn Game.booked_minutes(self) -> Int { @bookings.count(it => it is not none) * slot_minutes }
+spec fn Game.is_fresh_night(self) -> Bool {
+  @slots_passed == 0 and every booking in @bookings { booking is none }
+}
 
-pub fn Game.is_dawn(self) -> Bool { @slots_passed == @bookings.size }
+pub fn Game.booked_minutes(self) -> Int {
+  // With the half hours that are free, it makes up the whole night.
+  claim result + 30 * @bookings.count(it => it is none) == 30 * @bookings.size
+
+  @bookings.count(it => it is not none) * slot_minutes
+}
+
+pub fn Game.is_dawn(self) -> Bool {
+  claim result == (@night.start_of(@slots_passed) >= @night.dawn())
+
+  @slots_passed == @bookings.size
+}
 
 pub fn Game.discovery_count(self) -> Int { @pictures.sum(picture => picture.confirmed_count()) }
 
@@ -121,11 +148,21 @@ pub fn Game.feature_count(self) -> Int { @pictures.sum(picture => picture.target
 
 // The night on which the last feature was confirmed, once they all have been.
 pub fn Game.finishing_night(self) -> Int? {
+  claim if result is not none {
+    every picture in @pictures {
+      every feature in picture.target.features { picture.is_confirmed(feature) }
+    }
+  }
+
   if not @pictures.all(picture => picture.is_complete()) { return none }
   @logbook.last_where(entry => entry.event is :confirmed(_))?.night_number
 }
 
 pub fn Game.is_charted(self, id: TargetId) -> Bool {
+  spec found =
+    @pictures.sum(picture => picture.target.features.count(it => picture.is_confirmed(it)))
+  claim result == (id < @pictures.size and found >= @pictures[id].target.unlocked_by)
+
   id < @pictures.size and @pictures[id].target.unlocked_by <= @discovery_count()
 }
 
@@ -133,11 +170,19 @@ pub fn Game.is_charted(self, id: TargetId) -> Bool {
 pub fn Game.forecast(self, id: TargetId, slot: Int) -> Size {
   claim (result > 0) == @pictures[id].target.place.is_up_throughout(@night, slot)
 
+  // The light that it has already plays no part, so four times the light takes four times as long.
+  spec seen = @pictures[id].target
+  claim result == light.in_slot(seen.place, seen.kind.glow, @gear, @night, slot)
+
   target = @pictures[id].target
   light.in_slot(target.place, target.kind.glow, @gear, @night, slot)
 }
 
 pub fn Game.can_book(self, id: TargetId, slot: Int) -> Bool {
+  // It's a half hour between now and dawn, in which a charted target is up for every minute.
+  claim result
+    == (@slots_passed <= slot < @night.slot_count() and @is_charted(id) and @is_up_in(id, slot))
+
   @slots_passed <= slot < @bookings.size
     and @is_charted(id)
     and @pictures[id].target.place.is_up_throughout(@night, slot)
@@ -155,10 +200,19 @@ pub fn Game.book(edit self, id: TargetId, slot: Int) {
     other == slot or @bookings[other] == old @bookings[other]
   }
 
+  claim identical(self, Game { ..old self, bookings: @bookings })
+
   if @can_book(id, slot) { @bookings[slot] = id }
 }
 
+// Frees a slot, unless it has gone by.
 pub fn Game.release(edit self, slot: Int) {
+  claim every at in 0..@bookings.size {
+    @bookings[at] == if at == slot and at >= @slots_passed { none } else { old @bookings[at] }
+  }
+
+  claim identical(self, Game { ..old self, bookings: @bookings })
+
   if @slots_passed <= slot < @bookings.size { @bookings[slot] = none }
 }
 
@@ -170,7 +224,9 @@ pub fn Game.pass_slot(edit self) {
   }
 
   claim every id in 0..@pictures.size {
-    if @pictures[id].light != (old self).pictures[id].light { (old self).is_up_next(id) }
+    if @pictures[id].light != (old self).pictures[id].light {
+      (old self).is_up_in(id, old @slots_passed)
+    }
   }
 
   // It gets just what the forecast said, and half an hour.
@@ -184,6 +240,12 @@ pub fn Game.pass_slot(edit self) {
 
   // A slot is used once.
   claim @slots_passed == min(old @slots_passed + 1, @bookings.size) and @night == old @night
+  claim @night_number == old @night_number and @bookings == old @bookings
+
+  // It pays for what it confirms, and sells nothing.
+  claim every id in 0..@pictures.size {
+    @pictures[id].print_sales() == (old self).pictures[id].print_sales()
+  }
 
   if @is_dawn() { return }
   slot = @slots_passed
@@ -216,13 +278,18 @@ spec fn Game.is_next_on(self, id: Int) -> Bool {
   @slots_passed < @bookings.size and @bookings[@slots_passed] == id
 }
 
-spec fn Game.is_up_next(self, id: Int) -> Bool {
-  start = @night.start_of(@slots_passed)
+spec fn Game.is_up_in(self, id: Int, slot: Int) -> Bool {
+  start = @night.start_of(slot)
   every minute in start..=start + 30 { @pictures[id].target.place.is_above_horizon(@night, minute) }
 }
 
 pub fn Game.sell_prints(edit self, id: TargetId) {
   claim @cash == old @cash + (old self).pictures[id].offer() and @pictures[id].offer() == 0
+  claim every other in 0..@pictures.size {
+    other == id or identical(@pictures[other], (old self).pictures[other])
+  }
+
+  claim identical(self, Game { ..old self, pictures: @pictures, cash: @cash, logbook: @logbook })
 
   pay = @pictures[id].sell_prints()
   @cash += pay
@@ -233,10 +300,11 @@ pub fn Game.sell_prints(edit self, id: TargetId) {
 
 pub fn Game.can_buy(self, model: Model) -> Bool {
   // It's the very next model of its part, and the last dollar may go on it.
-  claim result
-    == (model.price <= @cash and [@gear.mirror, @gear.camera, @gear.site].any(fitted => {
-      fitted.part == model.part and fitted.rank + 1 == model.rank
-    }))
+  spec is_next = any fitted in [@gear.mirror, @gear.camera, @gear.site] {
+    fitted.part == model.part and fitted.rank + 1 == model.rank
+  }
+
+  claim result == (is_next and model.price <= @cash)
 
   @gear.is_next(model) and model.price <= @cash
 }
@@ -276,11 +344,26 @@ pub fn Game.buy(edit self, model: Model) {
 
 // The weather is settled by the seed, so the forecast of clear nights is never wrong.
 pub fn Game.clear_night_after(self, night: Night) -> Night {
+  claim 5 <= result.day - night.day <= 12
+
   var weather = random.stream(@seed, night.day)
   Night { day: night.day + 5 + weather.below(8) }
 }
 
+// Nothing that a player does changes it, however many nights ahead it's read.
+pub proof fn weather_is_settled(now: Game, later: Game, night: Night) {
+  require now.seed == later.seed
+
+  claim now.clear_night_after(night) == later.clear_night_after(night)
+}
+
 pub fn Game.begin_next_night(edit self) {
+  // It's the night that was forecast, and it begins at dusk with nothing booked.
+  claim @night == (old self).clear_night_after(old @night)
+    and @night_number == old @night_number + 1
+  claim @is_fresh_night()
+  claim identical(@pictures, old @pictures) and @cash == old @cash and @logbook == old @logbook
+
   @night = @clear_night_after(@night)
   @night_number += 1
   @bookings = List.filled(@night.slot_count(), none)

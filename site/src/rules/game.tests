@@ -48,6 +48,24 @@ test "a night on the spiral pays for its first features, and another doesn't pay
   expect game.logbook.count(it => it.event == :confirmed(:arms)) == 1
 }
 
+test "a night that's abandoned keeps its light, and leaves no booking for the next" {
+  var game = Game(1)
+  for slot in 0..18 { game.book(spiral, slot) }
+  for _ in 0..4 { game.pass_slot() }
+  game.begin_next_night()
+  expect game.booked_minutes() == 0 and game.slots_passed == 0 and game.night_number == 2
+  while not game.is_dawn() { game.pass_slot() }
+  expect game.pictures[spiral].minutes == 120
+}
+
+test "clear nights come at every gap from 5 to 12 days, and differ from one sky to another" {
+  gaps = [Game(1), Game(2)].map(game => {
+    List.filled_by(200, day => game.clear_night_after(Night { day }).day - day)
+  })
+
+  expect Set.of(gaps[0]) == Set.of([5, 6, 7, 8, 9, 10, 11, 12]) and gaps[0] != gaps[1]
+}
+
 test "an upgrade is bought once, keeps the pictures, and collects more from then on" {
   var game = Game(1)
   game.buy(:mirror_20)
