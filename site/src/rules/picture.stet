@@ -44,7 +44,12 @@ pub fn Picture.clarity(self, coming: F64 = 0.0) -> F64 {
   ((F64(@light) + coming) / F64(@target.faintness)).sqrt()
 }
 
-pub fn Picture.sigma_tenths(self, feature: Feature) -> Int { @target.sigma_tenths(feature, @light) }
+pub fn Picture.sigma_tenths(self, feature: Feature) -> Int {
+  // It reads 5.0 just when the picture's own figure reaches the feature's clarity.
+  claim (result >= 50) == (@clarity_tenths() >= 10 * feature.clarity)
+
+  @target.sigma_tenths(feature, @light)
+}
 
 pub fn Picture.is_confirmed(self, feature: Feature) -> Bool {
   // It's confirmed just when the figure that the player is shown reaches 5.0 sigma.
@@ -57,10 +62,21 @@ pub fn Picture.confirmed_count(self) -> Size { @target.features.count(it => @is_
 
 pub fn Picture.is_complete(self) -> Bool { @target.features.all(it => @is_confirmed(it)) }
 
-pub fn Picture.is_identified(self) -> Bool { @target.is_famous or @is_confirmed(:body) }
+pub fn Picture.is_identified(self) -> Bool {
+  claim result == (@target.is_famous or @sigma_tenths(:body) >= 50)
+
+  @target.is_famous or @is_confirmed(:body)
+}
 
 // Whether the player has been told that this feature may be there.
 pub fn Picture.is_suspected(self, feature: Feature) -> Bool {
+  claim if not @target.is_famous {
+    result == (@sigma_tenths(:body) >= 50 and @sigma_tenths(feature) >= 20)
+  }
+
+  // Nothing is paid for and left off the list.
+  claim result or not @is_confirmed(feature)
+
   @target.is_famous or (@is_identified() and @sigma_tenths(feature) >= 10 * hint_confidence)
 }
 
@@ -73,6 +89,10 @@ pub fn Picture.is_sold(self, edition: Edition) -> Bool {
 }
 
 pub fn Picture.is_for_sale(self, edition: Edition) -> Bool {
+  // Once the figure that's shown reaches its clarity, an edition is for sale or sold, and not both.
+  claim (result or @is_sold(edition)) == (@clarity_tenths() >= 10 * edition.clarity)
+  claim not (result and @is_sold(edition))
+
   @light >= @target.light_for(edition.clarity) and not @is_sold(edition)
 }
 
@@ -118,6 +138,9 @@ pub fn Picture.sell_prints(edit self) -> Int {
   claim result == (old self).offer() and @offer() == 0
   claim @earnings() == (old self).earnings() + result
   claim identical(@target, old @target) and @light == old @light and @minutes == old @minutes
+  claim every edition: Edition {
+    @is_sold(edition) == ((old self).is_sold(edition) or (old self).is_for_sale(edition))
+  }
 
   fetched = @offer()
   @printed_light = @light

@@ -1,4 +1,5 @@
 import ./sky { Place }
+import ./target { Kind }
 
 // Its body takes 3,600 of light, its arms 16,900 and its companion 160,000.
 const smudge = Target {
@@ -45,4 +46,12 @@ test "each edition sells once, whenever it's taken to market" {
   expect picture.sell_prints() == 0
   _ = picture.expose(150_000)
   expect picture.sell_prints() == 48 + 96
+}
+
+test "every kind of target pays the bounties and the prices that the game was paced for" {
+  target = Target { ..smudge, rarity: 150 }
+  expect Feature.all.map(it => target.bounty(it))
+    == [15, 37, 52, 52, 60, 225, 90, 90, 75, 90, 105, 210, 270, 180, 600, 330, 270, 390, 390]
+  expect Kind.all.map(kind => Target { ..target, kind }.price(:museum))
+    == [288, 288, 216, 120, 336, 384, 240, 24, 312, 240, 312]
 }

@@ -99,9 +99,16 @@ fn is_ever_fainter(features: [Feature]) -> Bool {
 
 pub fn Target.light_for(self, clarity: Int) -> Int { needed_for(clarity, @faintness) }
 
-pub fn Target.bounty(self, feature: Feature) -> Int { feature.bounty * @rarity / 100 }
+pub fn Target.bounty(self, feature: Feature) -> Int {
+  claim result >= feature.bounty > 0
+
+  feature.bounty * @rarity / 100
+}
 
 pub fn Target.price(self, edition: Edition) -> Int {
+  // Even the dullest postcard isn't given away.
+  claim result > 0
+
   edition.price * @kind.appeal * @rarity / 10_000
 }
 
@@ -110,5 +117,12 @@ pub fn Target.price(self, edition: Edition) -> Int {
 pub fn Target.sigma_tenths(self, feature: Feature, light: Size) -> Int {
   claim (result >= 10 * confidence) == (light >= @light_for(feature.clarity))
 
+  // At every level, it goes as the square root of the light.
+  spec at_five_sigma = @faintness * feature.clarity * feature.clarity
+  claim result >= 0 and result * result * at_five_sigma <= 50 * 50 * light
+  claim (result + 1) * (result + 1) * at_five_sigma > 50 * 50 * light
+
   (100 * confidence * confidence * light / @light_for(feature.clarity)).isqrt()
 }
+
+expect Edition.all.map(it => (it.clarity, it.price)) == [10, 20, 40, 80, 160].map(it => (it, it))
