@@ -54,6 +54,28 @@ test "a damaged save is reported, and a new game can be played" {
   expect tab.count(css(".alert")) == 0 and saved_game(tab).booked_minutes() == 540
 }
 
+test "a save that's well formed but breaks a rule is reported too, and a copy of it is kept" {
+  set_time_limit(60s)
+  var game = known_game()
+  for _ in 0..8 {
+    game.begin_next_night()
+    observe(edit game, 0)
+  }
+
+  (before, after) = each(
+    ("mirror_15", "mirror_70"),
+    (`"pay":10`, `"pay":11`),
+    ("\"light\":{game.pictures[0].light},", `"light":3689348814741911,`),
+  )
+  damaged = json.encode(game).replace(before, after)
+  tab = open_blank_tab()
+  tab.store(:local, "observatory", damaged)
+  tab.visit("/")
+  expect tab.has_text(css(".alert"), "couldn't be read") and tab.texts(css(".cash")) == ["$0"]
+  tab.click("Fill the night")
+  expect tab.stored(:local, "observatory.unread") == damaged
+}
+
 test "the nights that are forecast are the nights that come" {
   set_time_limit(60s)
   tab = open_game(known_game())

@@ -11,6 +11,9 @@ import ./target { Feature }
 
 const first_night = Night { day: 250 }
 
+// This is about twice what the best gear can collect. It's here to refuse a damaged save.
+const most_light_in_minute = 330_000
+
 // A target is known by its position among the pictures, which never changes.
 pub type TargetId = Size
 
@@ -35,6 +38,10 @@ pub type Game {
   // Booked minutes never exceed the night.
   claim @bookings.size == @night.slot_count() and @slots_passed <= @bookings.size
   claim @booked_minutes() <= @night.dark_minutes()
+  // The pictures hold no more hours than the nights so far could have, nor more light than that.
+  claim @pictures.sum(picture => picture.minutes)
+    <= 12 * 60 * (@night_number - 1) + 30 * @slots_passed
+  claim every picture in @pictures { picture.light <= picture.minutes * most_light_in_minute }
   // Every dollar came from one bounty for a confirmed feature, or one sale of an edition.
   claim @cash >= 0 and @cash + @spent == @pictures.sum(picture => picture.earnings())
   // What's been spent is the price of the gear, with no model skipped or paid for twice.

@@ -1,6 +1,7 @@
 // What a saved game has to hold, if it's to be read.
 import json
 import ./game { Game }
+import ./player { play_greedy_night }
 
 // The first version of the page saved this, in the middle of a night. Never make it afresh.
 const night_25: [u8] = embed "golden/night_25.json"
@@ -84,4 +85,26 @@ test "a save is refused, without a panic, if its logbook's pay overflows" {
   huge = first_sale.replace(`"pay":36`, `"pay":9223372036854775807`)
   expect forged([(first_sale, "{huge},{huge},{first_sale.replace(`"pay":36`, `"pay":38`)}")])
     is none
+}
+
+// The first picture has all its features already, so more light leaves the money as it was.
+test "a save is refused if a picture has more light or more hours than its nights could give" {
+  exposure = `"light":2715954,"minutes":840`
+  expect forged([(exposure, `"light":2715955,"minutes":870`)]) is not none
+
+  // Working out this one's sigmas would overflow.
+  expect forged([(exposure, `"light":3689348814741911,"minutes":840`)]) is none
+  expect forged([(exposure, `"light":2715954,"minutes":0`)]) is none
+  expect forged([(exposure, `"light":2715954,"minutes":84000`)]) is none
+}
+
+test "a game that's really played is never refused, on any night up to its end and beyond" {
+  set_time_limit(120s)
+  var game = Game(each(1, 2, 3))
+  for _ in 0..55 {
+    play_greedy_night(edit game)
+    expect json.try_decode<Game>(json.encode(game)) == game
+  }
+
+  expect game.finishing_night() is not none
 }
