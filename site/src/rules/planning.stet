@@ -11,6 +11,14 @@ pub fn outlook(game: Game, id: TargetId) -> List<Size> {
 
 // The slots that are still to come and belong to `owner`, or with none, to nobody.
 pub fn slots_of(game: Game, owner: TargetId?) -> List<Int> {
+  claim every slot in result {
+    game.slots_passed <= slot < game.bookings.size and game.bookings[slot] == owner
+  }
+
+  claim every slot in game.slots_passed..game.bookings.size {
+    game.bookings[slot] != owner or result.has(slot)
+  }
+
   var slots = List<Int>()
   for slot in game.slots_passed..game.bookings.size {
     if game.bookings[slot] == owner { slots.push(slot) }
@@ -29,7 +37,26 @@ pub fn openings(game: Game, id: TargetId) -> List<Int> {
   slots_of(game, none).filter(slot => worth[slot] > 0).sorted_by(slot => -worth[slot])
 }
 
+// Nothing has changed but some bookings, which went from one owner to the other.
+spec fn only_moves(before: Game, after: Game, from: TargetId?, to: TargetId?) -> Bool {
+  only_plans(before, after) and every slot in 0..before.bookings.size {
+    after.bookings[slot] == before.bookings[slot]
+      or (before.bookings[slot] == from and after.bookings[slot] == to)
+  }
+}
+
+spec fn only_plans(before: Game, after: Game) -> Bool {
+  after.night == before.night
+    and after.slots_passed == before.slots_passed
+    and after.bookings.size == before.bookings.size
+    and after.cash == before.cash
+    and after.gear == before.gear
+    and identical(after.pictures, before.pictures)
+}
+
 pub fn add_hour(edit game: Game, id: TargetId) {
+  claim only_moves(old game, game, none, id)
+
   var slots = openings(game, id)
   slots.truncate(slots_in_hour)
   for slot in slots { game.book(id, slot) }
@@ -37,6 +64,8 @@ pub fn add_hour(edit game: Game, id: TargetId) {
 
 // Gives back the target's worst hour. Of two slots that tie, it's the one that was added later.
 pub fn remove_hour(edit game: Game, id: TargetId) {
+  claim only_moves(old game, game, id, none)
+
   worth = outlook(game, id)
   var slots = slots_of(game, id).sorted_by(slot => (worth[slot], -slot))
   slots.truncate(slots_in_hour)
@@ -47,6 +76,11 @@ pub fn remove_hour(edit game: Game, id: TargetId) {
 pub data Sweep { id: TargetId, from: Int, to: Int, is_freeing: Bool }
 
 pub fn Sweep.apply(self, edit game: Game) {
+  claim if @is_freeing { only_moves(old game, game, @id, none) } else { only_plans(old game, game) }
+  claim every slot in 0..game.bookings.size {
+    min(@from, @to) <= slot <= max(@from, @to) or game.bookings[slot] == (old game).bookings[slot]
+  }
+
   for slot in min(@from, @to)..=max(@from, @to) {
     if not @is_freeing {
       game.book(@id, slot)
@@ -57,10 +91,15 @@ pub fn Sweep.apply(self, edit game: Game) {
 }
 
 pub fn fill_night(edit game: Game, id: TargetId) {
+  claim only_moves(old game, game, none, id)
+
   for slot in openings(game, id) { game.book(id, slot) }
 }
 
 pub fn clear_night(edit game: Game) {
+  claim only_plans(old game, game)
+  claim every slot in game.slots_passed..game.bookings.size { game.bookings[slot] is none }
+
   for slot in 0..game.bookings.size { game.release(slot) }
 }
 

@@ -38,6 +38,51 @@ test "the time to gather light uses the best slots first, and runs on into more 
   expect minutes_to_gather(5, [0, 0]) is none
 }
 
+test "the time to gather light is what it takes, half hour by half hour" (
+  light: u16,
+  worths: List<u8>,
+) {
+  best_first = worths.filter(worth => worth > 0).sorted_by(worth => -Int(worth))
+  var gathered = 0, slots = 0
+  while gathered < light and not best_first.is_empty() {
+    gathered += best_first[slots % best_first.size]
+    slots += 1
+  }
+
+  expect minutes_to_gather(light, worths.map(worth => Size(worth)))
+    == if best_first.is_empty() { none } else { some(slots * 30) }
+}
+
+test "on any night, each button takes the best half hours or gives back the worst" (
+  seed: u32,
+  nights: u8,
+  passed: u8,
+  presses: List<(u8, Bool)>,
+) {
+  var game = Game(seed)
+  for _ in 0..nights % 45 { game.begin_next_night() }
+  for _ in 0..passed % 8 { game.pass_slot() }
+  for (row, is_adding) in presses {
+    id: TargetId = row % 7
+    before = copy game
+    if is_adding { add_hour(edit game, id) } else { remove_hour(edit game, id) }
+
+    // These are the worths of the half hours that could have changed hands, and of those that did.
+    var offered = List<Int>(), moved = List<Int>()
+    for slot, owner in before.bookings {
+      worth = before.forecast(id, slot)
+      is_offered = if is_adding { owner is none } else { owner == id }
+      if is_offered and worth > 0 and slot >= before.slots_passed { offered.push(worth) }
+      if game.bookings[slot] != owner { moved.push(worth) }
+    }
+
+    offered.sort()
+    if is_adding { offered.reverse() }
+    offered.truncate(2)
+    expect moved.sorted() == offered.sorted()
+  }
+}
+
 test "a sensible player affords all the gear and finishes the survey in about a year" {
   set_time_limit(120s)
   var game = Game(each(1, 2, 3, 4))
