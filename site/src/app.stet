@@ -6,6 +6,7 @@ import widgets/toasts
 import widgets/tooltips
 import ./keys
 import ./observatory
+import ./rules/game { Game }
 import ./rules/gear { Model }
 import ./views/controls { Controls }
 import ./views/gallery { Gallery }
@@ -18,8 +19,9 @@ import ./views/stack { Stack }
 import ./views/workshop { Workshop }
 import ./words
 
-// Nothing but a yes to the question erases a game.
+// Nothing but a yes to the question erases a game, and no other handler can make a new one.
 claim before observatory.start_over() { dialog.confirm returned true }
+claim never uses Game.new except [observatory.start_over, observatory.first_game]
 
 table Room | title: Str {
   tonight  | "Tonight"

@@ -1,5 +1,5 @@
 import json
-import test_tabs { css, open_blank_tab, open_tab, role }
+import test_tabs { css, open_blank_tab, open_tab, role, wait }
 import ./helpers { known_game, observe, open_game, saved_game }
 import ./rules/player { play_greedy_night }
 
@@ -42,6 +42,44 @@ test "a new sky replaces the game only if that's confirmed" {
   tab.click("Erase and start over")
   expect tab.texts(css(".cash")) == ["$0"] and tab.is_visible("Nothing but static, so far")
   expect saved_game(tab).pictures[0].target != game.pictures[0].target
+}
+
+test "Escape declines to start over, and a yes stops the night that another tab is running" {
+  set_time_limit(120s)
+  var game = known_game()
+  observe(edit game, 0)
+  game.begin_next_night()
+  for slot in 0..18 { game.book(7, slot) }
+  watcher = open_game(game)
+  other = open_tab("/")
+  other.click("Logbook")
+  other.click("Start over with a new sky")
+  other.press("escape")
+  expect saved_game(other) == game
+
+  // The new sky hasn't charted the smudge that the first tab is showing.
+  watcher.click("Show Smudge 49")
+  watcher.click("Start observing")
+  other.click("Start over with a new sky")
+  other.click("Erase and start over")
+  wait(3s)
+  expect watcher.is_disabled("Start observing") and watcher.count(css(".target.selected")) == 1
+  expect (saved_game(other).night_number, saved_game(other).slots_passed) == (1, 0)
+}
+
+test "two tabs can't sell the same prints, or spend the same dollars" {
+  set_time_limit(120s)
+  var game = known_game()
+  observe(edit game, 0)
+  first = open_game(game)
+  second = open_tab("/")
+  first.click("Sell all prints for $36")
+  expect second.is_disabled("None ready") and second.texts(css(".cash")) == ["$206"]
+  for tab in [first, second] { tab.click("Workshop") }
+  expect second.is_enabled("Buy the fan-cooled camera for $120")
+  first.click("Buy the 20 cm mirror for $150")
+  expect second.is_disabled("Buy the fan-cooled camera for $120")
+  expect second.texts(css(".cash")) == ["$56"]
 }
 
 test "a damaged save is reported, and a new game can be played" {
