@@ -1,7 +1,7 @@
 // Makes up a sky from a seed. Every sky has the same famous kinds and the same run of ever fainter
 // smudges, but which smudge turns out to be what is shuffled.
 import random { Rng }
-import ./calendar { days_in_year }
+import ./calendar { Night, days_in_year }
 import ./sky { Place }
 import ./target { Faintness, Feature, Kind, Rarity, Target }
 
@@ -118,6 +118,20 @@ test "every target can be unlocked by what's found in those before it" (seed: u3
   for target in targets(seed) {
     expect target.unlocked_by <= findable
     findable += target.features.size
+  }
+}
+
+test "five famous sights come first, and then thirteen ever fainter smudges" (seed: u32) {
+  sky = targets(seed)
+  expect sky.map(it => it.is_famous) == List.filled(5, true) + List.filled(13, false)
+  for at in 5..18 { expect sky[at].faintness > sky[at - 1].faintness }
+}
+
+test "every target is up for at least five hours in its season" (seed: u32) {
+  for target in targets(seed) {
+    night = Night { day: target.place.best_day.to_int_clamped(0, days_in_year) }
+    slots = List.filled_by(night.slot_count(), slot => slot)
+    expect slots.count(slot => target.place.is_up_throughout(night, slot)) >= 10
   }
 }
 

@@ -70,9 +70,8 @@ pub fn Picture.is_identified(self) -> Bool {
 
 // Whether the player has been told that this feature may be there.
 pub fn Picture.is_suspected(self, feature: Feature) -> Bool {
-  claim if not @target.is_famous {
-    result == (@sigma_tenths(:body) >= 50 and @sigma_tenths(feature) >= 20)
-  }
+  claim result
+    == (@target.is_famous or (@sigma_tenths(:body) >= 50 and @sigma_tenths(feature) >= 20))
 
   // Nothing is paid for and left off the list.
   claim result or not @is_confirmed(feature)

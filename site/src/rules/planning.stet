@@ -28,6 +28,9 @@ pub fn slots_of(game: Game, owner: TargetId?) -> List<Int> {
 }
 
 pub fn has_work_left(game: Game) -> Bool {
+  claim result
+    == any slot in game.slots_passed..game.bookings.size { game.bookings[slot] is not none }
+
   game.bookings[game.slots_passed..].any(booking => booking is not none)
 }
 
@@ -124,6 +127,9 @@ pub fn minutes_to_gather(light: Size, outlook: [Size]) -> Int? {
 }
 
 pub fn rises(game: Game, id: TargetId) -> Bool {
+  // No target that could be booked is left off the chart.
+  claim result or every slot in 0..game.bookings.size { not game.can_book(id, slot) }
+
   game.bookings.size.any_below(slot => game.forecast(id, slot) > 0)
 }
 

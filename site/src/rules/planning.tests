@@ -83,6 +83,42 @@ test "on any night, each button takes the best half hours or gives back the wors
   }
 }
 
+test "filling the night, or sweeping across it, books every half hour that it can" (
+  seed: u32,
+  nights: u8,
+  ends: (u8, u8),
+) {
+  var game = Game(seed)
+  for _ in 0..nights % 45 { game.begin_next_night() }
+  (from, to) = (Int(ends.0 % 24), Int(ends.1 % 24))
+  for id in 0..8 {
+    var filled = copy game, swept = copy game
+    fill_night(edit filled, id)
+    Sweep { id, from, to, is_freeing: false }.apply(edit swept)
+    for slot in 0..game.bookings.size {
+      is_swept = from <= slot <= to or to <= slot <= from
+      expect (filled.bookings[slot] == id) == game.can_book(id, slot)
+      expect (swept.bookings[slot] == id) == (game.can_book(id, slot) and is_swept)
+    }
+
+    Sweep { id, from: to, to: from, is_freeing: true }.apply(edit swept)
+    expect swept == game
+  }
+}
+
+test "the survey ends on the night of its last feature, whatever is sold afterward" {
+  set_time_limit(120s)
+  var game = Game(1)
+  while game.discovery_count() < game.feature_count() {
+    expect game.finishing_night() is none
+    play_greedy_night(edit game)
+  }
+
+  (last_night, lines) = (game.night_number - 1, game.logbook.size)
+  for _ in 0..10 { play_greedy_night(edit game) }
+  expect game.logbook.size > lines and game.finishing_night() == last_night
+}
+
 test "a sensible player affords all the gear and finishes the survey in about a year" {
   set_time_limit(120s)
   var game = Game(each(1, 2, 3, 4))
