@@ -1,7 +1,9 @@
 import json
 import test_tabs { css, open_blank_tab, open_tab, role, wait }
 import ./helpers { known_game, observe, open_game, saved_game }
+import ./rules/game { Game }
 import ./rules/player { play_greedy_night }
+import ./rules/saves { forged, late_game }
 
 with test_tabs
 
@@ -141,6 +143,34 @@ test "the survey is declared complete on the night of its last feature, and play
   expect tab.is_visible("The survey is complete")
   expect tab.has_text(css(".finale"), "the last of 66 features on night {eve.night_number}.")
   expect tab.is_enabled("Sleep instead")
+}
+
+// All the text that's shown in each room, once Smudge 95 has had too little light to be identified.
+fn screens_of(take game: Game) -> List<Text> {
+  observe(edit game, 16, from: 13, to: 15)
+  tab = open_game(game)
+  var screens = List<Text>()
+  for control in ["Show Smudge 95", "Workshop", "Logbook", "Gallery", "Open Smudge 95"] {
+    tab.click(control)
+    wait(1s)
+    screens.push(tab.screen())
+  }
+
+  tab.close()
+  screens
+}
+
+test "no room's words depend on what a smudge will turn out to be" {
+  set_time_limit(120s)
+  other_sky = forged([
+    (
+      `"Hare Galaxy","number":"95","kind":"elliptical"`,
+      `"Wren Pair","number":"95","kind":"collision"`,
+    ),
+    (`["body","jet","companion","ripples"]`, `["body","dust_lanes","young_stars","tails"]`),
+  ]) else panic("the other sky was refused")
+  screens = screens_of(late_game())
+  expect screens == screens_of(other_sky) and screens[4].contains("Something pale · 1 h")
 }
 
 test "every room fits a phone" {

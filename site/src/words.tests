@@ -13,3 +13,16 @@ test "over a whole game, each tip and the ending are announced once" {
   expect lines.count(line => line.contains("survey is complete")) == 1
   expect lines.count(line => line.starts_with("Smudge ")) == 13
 }
+
+test "the news names and totals only what's new" {
+  var game = Game(1)
+  for slot in 0..18 { game.book(0, slot) }
+  while game.discovery_count() == 0 { game.pass_slot() }
+  before = copy game
+  while not game.is_dawn() { game.pass_slot() }
+  expect news(before, game) == [
+    "Saffron Galaxy: spiral arms, dust lanes, newborn stars confirmed. +$160",
+    "The astronomy club tips you off about Smudge 49.",
+  ]
+  expect news(game, game) == []
+}

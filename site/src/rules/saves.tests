@@ -8,8 +8,11 @@ const night_25: [u8] = embed "golden/night_25.json"
 
 fn old_save() -> Text { night_25.utf8_lossy().trim() }
 
+// It has the 45 cm mirror, the best camera and the best site, and three half hours have gone by.
+pub fn late_game() -> Game { forged([]) else panic("the old save was refused") }
+
 // The old save, with some of its text replaced.
-fn forged(changes: [(Str, Str)]) -> Game? {
+pub fn forged(changes: [(Str, Str)]) -> Game? {
   var text = old_save()
   for (before, after) in changes {
     if text.split_text(before).size != 2 { panic("{before} isn't in the save just once") }
@@ -20,7 +23,7 @@ fn forged(changes: [(Str, Str)]) -> Game? {
 }
 
 test "a game that the first version saved is read whole, and plays on" {
-  var game = forged([]) else panic("the save was refused")
+  var game = late_game()
   expect json.encode(game) == old_save()
   expect (game.night_number, game.cash, game.discovery_count()) == (25, 3_383, 57)
   while not game.is_dawn() { game.pass_slot() }

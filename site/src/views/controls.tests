@@ -1,5 +1,6 @@
 import test_tabs { BrowserTab, becomes_true, css, open_tab, wait }
 import ../helpers { known_game, observe, open_game, saved_game }
+import ../rules/saves { late_game }
 
 with test_tabs
 
@@ -93,4 +94,26 @@ test "two tabs that run the same night use each half hour once" {
   wait(1s)
   expect standing(first) == ["4 of 66", "$170"] and standing(second) == ["4 of 66", "$170"]
   expect saved_game(first).pictures[0].minutes == 9 * 60
+}
+
+// The Foxglove Nebula passes a clarity of 40, and its framed print fetches 40 × 2.74. The Compass
+// Asterism passes 10, for 10 × 0.1 × 3.22. Smudge 95 is identified, for 10 × 3.52.
+test "late in a game, dawn reports just that night's finds, and each sale is of the right prints" {
+  set_time_limit(120s)
+  var game = late_game()
+  for slot in 3..13 { game.book(13, slot) }
+  for slot in 13..15 { game.book(15, slot) }
+  observe(edit game, 16, from: 15)
+  tab = open_game(game)
+  expect status(tab) == ["Dawn", "1 discovery paid $35."] and standing(tab)[1] == "$3,418"
+  if each(false, true) {
+    tab.click("Show Foxglove Nebula")
+    tab.click("Sell for $109")
+    expect standing(tab)[1] == "$3,527"
+    tab.click("Sell all prints for $3")
+  } else {
+    tab.click("Sell all prints for $112")
+  }
+
+  expect standing(tab)[1] == "$3,530"
 }

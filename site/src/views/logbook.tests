@@ -1,5 +1,6 @@
 import test_tabs { css }
 import ../helpers { known_game, observe, open_game }
+import ../rules/saves { late_game }
 
 with test_tabs
 
@@ -26,4 +27,12 @@ test "the logbook lists the newest first, and totals discoveries apart from prin
     "Saffron Galaxy", "Main body", "1", "$10",
   ]
   expect tab.texts(css(".stats dd")) == ["5 h", "0 of 18", "$24", "$12"]
+}
+
+// These are added up from the save's own lines. The last two make its $3,383 and the $7,370 spent.
+test "late in a game, the totals cover every picture" {
+  set_time_limit(60s)
+  tab = open_game(late_game())
+  tab.click("Logbook")
+  expect tab.texts(css(".stats dd")) == ["255½ h", "15 of 18", "$7,684", "$3,069"]
 }

@@ -30,9 +30,12 @@ fn greens_shown(tab: BrowserTab, canvas: Str, width: Int) -> List<Int> {
   })
 }
 
-fn greens_developed(target: Target, width: Int, clarity: F64) -> List<Int> {
-  pixels = Darkroom().develop(painter.paint(target, width), clarity)
+fn greens_of(pixels: [u8], width: Int) -> List<Int> {
   samples(width).map(((column, row)) => Int(pixels[(row * width + column) * 4 + 1]))
+}
+
+fn greens_developed(target: Target, width: Int, clarity: F64) -> List<Int> {
+  greens_of(Darkroom().develop(painter.paint(target, width), clarity), width)
 }
 
 test "every canvas is developed at the clarity that's shown beside it" {
@@ -72,4 +75,22 @@ test "a half hour clears only its own picture, and if it's cut short, leaves not
   tab.click("Pause")
   wait(5s)
   expect saved_game(tab) == game and greens_shown(tab, "#picture", 600) == static
+}
+
+test "partway through a half hour, the picture has some tenths of that half hour's light" {
+  set_time_limit(120s)
+  var game = known_game()
+  for slot in 11..13 { game.book(0, slot) }
+  for _ in 0..12 { game.pass_slot() }
+  tab = open_game(game)
+  wait(1s)
+  tab.click("Carry on")
+  wait(600ms)
+  expect saved_game(tab) == game
+
+  // Each of these two half hours gives 17,437.
+  (room, painted) = (Darkroom(), painter.paint(game.pictures[0].target, 600))
+  stages = List.filled_by(9, at => (17_437.0 * (1.1 + F64(at) / 10.0) / 300.0).sqrt())
+  shown = greens_shown(tab, "#picture", 600)
+  expect stages.any(clarity => greens_of(room.develop(painted, clarity), 600) == shown)
 }

@@ -1,5 +1,6 @@
 import test_tabs { BrowserTab, css }
 import ../helpers { known_game, open_game, saved_game }
+import ../rules/saves { late_game }
 
 with test_tabs
 
@@ -86,4 +87,14 @@ test "each bar is as tall as its light, and the Moon's band ends when it sets" {
   expect tab.count(css(".hours .moonlit")) == 1
     and tab.count(css(".hours .moonlit:first-child")) == 1
   expect tab.texts(css(".hours time")) == ["20:00", "22:00", "00:00", "02:00", "04:00"]
+}
+
+// By its last half hour the Moon has set, and the air lets 85 percent of this nebula's light by.
+test "with better gear, a bar is still a share of the best that the gear can do" {
+  set_time_limit(60s)
+  tab = open_game(late_game())
+  tab.click("Show Foxglove Nebula")
+  full = tab.bounding_box(css(".target.selected .strip")).height
+  last = tab.bounding_box(css(".target.selected .strip span:last-child i"))
+  expect (last.height / full).is_near(0.85, 0.015)
 }

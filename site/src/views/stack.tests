@@ -38,6 +38,7 @@ test "after an hour, each feature shows its confidence, and doubling takes over 
   expect column(tab, "sigma") == ["8.9σ", "4.1σ", "2.6σ", "1.9σ", "1.3σ"]
   expect column(tab, "pay") == ["$10", "$36", "$52", "$72", "$124"]
   expect column(tab, "when")[..2] == ["Paid", "Needs ½ h"]
+  expect column(tab, "confirmed .feature") == ["Main body"]
 }
 
 test "a print is sold once" {

@@ -1,5 +1,6 @@
 import test_tabs { css }
 import ../helpers { known_game, observe, open_game, saved_game }
+import ../rules/saves { late_game }
 
 with test_tabs
 
@@ -27,4 +28,15 @@ test "a double click buys one mirror, and the picture keeps its exposures" {
   tab.click("Tonight")
   expect tab.texts(css(".figures dd"))[..2] == ["9 h", "29.2"]
   expect saved_game(tab).pictures == game.pictures
+}
+
+test "the last mirror is compared with the one in use, and is $117 out of reach" {
+  set_time_limit(60s)
+  tab = open_game(late_game())
+  tab.click("Workshop")
+
+  // These are 4,900 / 2,025, and 2,025 / 10 over 225 / 120.
+  expect tab.texts(css(".parts em")) == ["2.4× as fast"]
+  expect tab.texts(css(".summary strong")) == ["108.0 hours"]
+  expect tab.is_disabled("Buy the 70 cm mirror for $3,500") and tab.count(css(".lamp")) == 0
 }
