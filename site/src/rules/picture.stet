@@ -126,6 +126,8 @@ pub fn Picture.expose(edit self, gained: Size) -> List<Feature> {
   claim @print_sales() == (old self).print_sales()
   claim @earnings() == (old self).earnings() + result.sum(it => @target.bounty(it))
 
+  // A feature is listed once, since each is fainter than the last.
+  prove every feature in @target.features { @target.features.count(it => it == feature) == 1 }
   before = copy self
   @light += gained
   @minutes += slot_minutes
