@@ -101,6 +101,12 @@ test "a save is refused if a picture has more light or more hours than its night
   expect forged([(exposure, `"light":2715954,"minutes":84000`)]) is none
 }
 
+// This date is in April, like the save's own, so the night still has the right length.
+test "a save is refused if its date or its count of nights is absurd" {
+  expect forged([(`"day":464`, `"day":72057594037927739`)]) is none
+  expect forged([(`"night_number":25`, `"night_number":72057594037927936`)]) is none
+}
+
 test "a game that's really played is never refused, on any night up to its end and beyond" {
   set_time_limit(120s)
   var game = Game(each(1, 2, 3))
