@@ -107,6 +107,38 @@ test "a save is refused if its date or its count of nights is absurd" {
   expect forged([(`"night_number":25`, `"night_number":72057594037927936`)]) is none
 }
 
+// Where each number is in the text of a save.
+fn numbers_in(text: Str) -> List<(Int, Int)> {
+  var spans = List<(Int, Int)>()
+  for start in 1..text.size {
+    if text[start - 1] is ':' | '[' | ',' and (text[start].is_digit() or text[start] == '-') {
+      spans.push((start, text.bytes.skip(start + 1, digits)))
+    }
+  }
+
+  spans
+}
+
+const digits = ascii_set("0123456789")
+
+// The largest counts are 2^56, and the last such day that's in April.
+test "whichever number of a save is damaged, it's refused or else can be played for a year" {
+  set_time_limit(120s)
+  damage = each("0", "-1", "1e308", "72057594037927936", "72057594037927739")
+  text = old_save()
+  for (start, end) in numbers_in(text) {
+    var game = json.try_decode<Game>(text[..start] + damage + text[end..]) else continue
+    while not game.is_dawn() { game.pass_slot() }
+    for picture in game.pictures {
+      expect picture.is_confirmed(:body) == (picture.sigma_tenths(:body) >= 50)
+    }
+
+    day = game.night.day
+    for _ in 0..73 { game.begin_next_night() }
+    expect game.night.day >= day + 365
+  }
+}
+
 test "a game that's really played is never refused, on any night up to its end and beyond" {
   set_time_limit(120s)
   var game = Game(each(1, 2, 3))
