@@ -38,6 +38,8 @@ pub type Game {
   // Booked minutes never exceed the night.
   claim @bookings.size == @night.slot_count() and @slots_passed <= @bookings.size
   claim @booked_minutes() <= @night.dark_minutes()
+  // The date is one that so many clear nights could have come to.
+  claim 5 * (@night_number - 1) <= @night.day - first_night.day <= 12 * (@night_number - 1)
   // The pictures hold no more hours than the nights so far could have, nor more light than that.
   claim @pictures.sum(picture => picture.minutes)
     <= 12 * 60 * (@night_number - 1) + 30 * @slots_passed
