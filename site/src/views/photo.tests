@@ -2,6 +2,7 @@ import test_tabs { BrowserTab, becomes_true, css, wait }
 import ../helpers { known_game, observe, open_game, saved_game }
 import ../rules/game { Game }
 import ../rules/gear { Model }
+import ../rules/player { play_greedy_night }
 
 with test_tabs
 
@@ -93,4 +94,24 @@ test "partway through a half hour, the picture has some tenths of that half hour
   stages = List.filled_by(9, at => (17_437.0 * (1.1 + F64(at) / 10.0) / 300.0).sqrt())
   shown = greens_shown(tab, "#picture", 600)
   expect stages.any(clarity => greens_of(room.develop(painted, clarity), 600) == shown)
+}
+
+fn shows_own_picture(tab: BrowserTab, game: Game, id: Int) -> Bool {
+  picture = game.pictures[id]
+  tab.click("Open {picture.title()}")
+  wait(1s)
+  shown = greens_shown(tab, "#closeup", 960)
+  tab.click("Close")
+  shown == greens_developed(picture.target, 960, picture.clarity())
+}
+
+// About one sky in 28 million gives two of its targets the same seed, and this is the first.
+test "a spiral and a barred spiral that drew the same seed each have their own picture" {
+  set_time_limit(180s)
+  var game = Game(65_370_652)
+  while game.finishing_night() is none { play_greedy_night(edit game) }
+  expect game.pictures[8].target.seed == game.pictures[9].target.seed
+  tab = open_game(game)
+  tab.click("Gallery")
+  expect shows_own_picture(tab, game, 8) and shows_own_picture(tab, game, 9)
 }
