@@ -3,6 +3,7 @@ import ../helpers { known_game, observe, open_game, saved_game }
 import ../rules/game { Game }
 import ../rules/gear { Model }
 import ../rules/player { play_greedy_night }
+import ../rules/saves { forged, late_game }
 
 with test_tabs
 
@@ -114,4 +115,21 @@ test "a spiral and a barred spiral that drew the same seed each have their own p
   tab = open_game(game)
   tab.click("Gallery")
   expect shows_own_picture(tab, game, 8) and shows_own_picture(tab, game, 9)
+}
+
+// Each pair is alike but for its kind, a companion, or the lobes that only a smudge has.
+test "however alike two targets are, each is shown with its own pixels and its own circles" {
+  set_time_limit(180s)
+  seeds = late_game().pictures.map(it => "\"seed\":{it.target.seed}")
+  game = forged(seeds.map(seed => (seed[..], `"seed":1`))) else panic("the sky was refused")
+  tab = open_game(game)
+  for id in each([0, 1], [0, 11], [2, 13]) {
+    picture = game.pictures[id]
+    tab.click(css(".planner button", showing: picture.title()))
+    wait(1s)
+    expect greens_shown(tab, "#picture", 600)
+      == greens_developed(picture.target, 600, picture.clarity())
+    found = picture.target.features.filter(it => it != :body and picture.is_confirmed(it))
+    expect tab.texts(css(".circle")).sorted() == found.map(it => Text(it.title)).sorted()
+  }
 }
