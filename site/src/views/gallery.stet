@@ -16,7 +16,7 @@ pub view Gallery(game: Game) {
   var opened: TargetId? = none
 
   <ul class="wall">
-    for id, picture in game.pictures key picture.target.seed {
+    for id, picture in game.pictures key id {
       <li>
         if game.is_charted(id) {
           <Card picture={picture} on.open={@opened = id}/>

@@ -2,7 +2,7 @@
 import browser
 import worker
 import ../art/darkroom { Darkroom }
-import ../art/painter
+import ../art/painter { Order }
 import ../art/plate { Mark, Plate }
 import ../rules/target { Target }
 
@@ -10,14 +10,12 @@ pub const full_width = 600
 
 var darkroom = Frozen.of(Darkroom())
 
-data Order { target: Target, width: Int }
+// Painting is slow, so each plate is kept.
+var plates = Map<Order, Frozen<Plate>>()
 
-// Painting is slow, so each plate is kept, by its target's seed and its width.
-var plates = Map<(u32, Int), Frozen<Plate>>()
+fn plate_of(target: Target, width: Int) -> Frozen<Plate>? { @plates.get(Order(target, width)) }
 
-fn plate_of(target: Target, width: Int) -> Frozen<Plate>? { @plates.get((target.seed, width)) }
-
-pub fn is_painted(target: Target, width: Int) -> Bool { @plates.has((target.seed, width)) }
+pub fn is_painted(target: Target, width: Int) -> Bool { plate_of(target, width) is not none }
 
 // Where the features are in a target's large picture. There are none until it has been painted.
 pub fn marks_of(target: Target) -> List<Mark> { plate_of(target, full_width)?.marks else [] }
@@ -25,10 +23,9 @@ pub fn marks_of(target: Target) -> List<Mark> { plate_of(target, full_width)?.ma
 action prepare(order: Order) {
   skip if running for order
 
-  Order { target, width } = order
-  if is_painted(target, width) { return }
-  painted = await worker.run(() => painter.paint(target, width)) else painter.paint(target, width)
-  @plates[(target.seed, width)] = Frozen.of(painted)
+  if @plates.has(order) { return }
+  painted = await worker.run(() => painter.paint(order)) else painter.paint(order)
+  @plates[order] = Frozen.of(painted)
 }
 
 fn show(canvas: HTMLCanvasElement, plate: Plate, clarity: F64) {
@@ -45,10 +42,10 @@ pub view Photo(target: Target, clarity: F64, width: Int, ...canvas) {
   live is_ready = is_painted(target, width)
 
   task develop {
-    restart on @surface is none, @is_ready, target.seed, clarity
+    restart on @surface is none, @is_ready, Order(target, width), clarity
 
     canvas = @surface else return
-    if clarity > 0.0 { prepare(Order { target, width }) }
+    if clarity > 0.0 { prepare(Order(target, width)) }
 
     // With no light, or until the plate is ready, there's only static.
     match plate_of(target, width) {

@@ -37,7 +37,7 @@ fn greens_of(pixels: [u8], width: Int) -> List<Int> {
 }
 
 fn greens_developed(target: Target, width: Int, clarity: F64) -> List<Int> {
-  greens_of(Darkroom().develop(painter.paint(target, width), clarity), width)
+  greens_of(Darkroom().develop(painter.paint(Order(target, width)), clarity), width)
 }
 
 test "every canvas is developed at the clarity that's shown beside it" {
@@ -91,7 +91,7 @@ test "partway through a half hour, the picture has some tenths of that half hour
   expect saved_game(tab) == game
 
   // Each of these two half hours gives 17,437.
-  (room, painted) = (Darkroom(), painter.paint(game.pictures[0].target, 600))
+  (room, painted) = (Darkroom(), painter.paint(Order(game.pictures[0].target, 600)))
   stages = List.filled_by(9, at => (17_437.0 * (1.1 + F64(at) / 10.0) / 300.0).sqrt())
   shown = greens_shown(tab, "#picture", 600)
   expect stages.any(clarity => greens_of(room.develop(painted, clarity), 600) == shown)
