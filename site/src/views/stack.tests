@@ -1,5 +1,6 @@
-import test_tabs { BrowserTab, css, wait }
+import test_tabs { BoundingBox, BrowserTab, css, wait }
 import ../helpers { known_game, observe, open_game, saved_game }
+import ../rules/player { play_greedy_night }
 
 with test_tabs
 
@@ -135,4 +136,24 @@ test "the circle for the newborn stars is round the pink clouds where they are" 
   }
 
   expect reddest > 60
+}
+
+fn finished_game() -> Game {
+  var game = known_game()
+  while game.finishing_night() is none { play_greedy_night(edit game) }
+  game
+}
+
+fn overlap(one: BoundingBox, other: BoundingBox) -> Bool {
+  max(one.x, other.x) < min(one.x + one.width, other.x + other.width)
+    and max(one.y, other.y) < min(one.y + one.height, other.y + other.height)
+}
+
+test "a companion in the top left corner isn't hidden by the picture's title" {
+  set_time_limit(120s)
+  tab = open_game(finished_game())
+  tab.click("Show Foxglove Galaxy")
+  wait(1s)
+  companion = tab.bounding_box(css(".circle", text: "Faint companion"))
+  expect not overlap(companion, tab.bounding_box(css(".stack-panel hgroup")))
 }
