@@ -157,3 +157,27 @@ test "a companion in the top left corner isn't hidden by the picture's title" {
   companion = tab.bounding_box(css(".circle", text: "Faint companion"))
   expect not overlap(companion, tab.bounding_box(css(".stack-panel hgroup")))
 }
+
+fn encloses(outer: BoundingBox, inner: BoundingBox) -> Bool {
+  outer.x <= inner.x
+    and inner.x + inner.width <= outer.x + outer.width
+    and outer.y <= inner.y
+    and inner.y + inner.height <= outer.y + outer.height
+}
+
+test "no words or controls cover a picture but its labels, and none of those is cut off" {
+  set_time_limit(240s)
+  game = finished_game()
+  tab = open_game(game)
+  for picture in game.pictures.filter(it => it.confirmed_count() > 1) {
+    tab.click(css(".planner button", showing: picture.title()))
+    wait(1s)
+    for width in [320, 1280] {
+      tab.resize(width, 800)
+      frame = tab.bounding_box(css("#picture"))
+      others = tab.bounding_boxes(css(".stack-panel :is(hgroup, h3, p, label, button, dl, li)"))
+      expect not others.any(other => overlap(other, frame))
+      expect tab.bounding_boxes(css(".circle span")).all(label => encloses(frame, label))
+    }
+  }
+}
