@@ -15,7 +15,7 @@ h1 { margin: 0; font-size: 1.5rem; font-style: italic }
   align-items: start;
 }
 
-.picture { position: sticky; top: min(8px, 100dvh - 750px) }
+.picture { position: sticky; top: min(8px, 100dvh - 800px) }
 
 header :global([role="tablist"]) { margin: 0; border: 0; box-shadow: none }
 main :global([role="tabpanel"]) { margin: 0; padding: 0 }

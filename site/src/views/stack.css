@@ -2,30 +2,26 @@
 
 .frame { position: relative; background: #000; overflow: hidden }
 
-hgroup {
-  position: absolute;
-  inset: 0 0 auto;
-  margin: 0;
-  padding: 12px 16px 28px;
-  background: linear-gradient(#000c, #0000);
-  text-shadow: 0 1px 4px #000;
-}
+.heading { position: relative; padding: 6px 16px }
 
-hgroup h2 { font-size: 1.5rem; line-height: 1.15 }
-hgroup p { margin: 0; color: #ccd3e8; font-size: 0.85rem }
+hgroup { margin: 0 }
+hgroup h2 { font-size: 1.3rem; line-height: 1.15 }
+hgroup p { margin: 0; color: var(--muted-foreground); font-size: 0.82rem; line-height: 1.25 }
 
-.labels, .static {
+.labels { position: absolute; top: 8px; right: 16px; margin: 0; font-size: 0.85rem }
+
+.static {
   position: absolute;
   bottom: 10px;
+  left: 50%;
+  translate: -50%;
   margin: 0;
   padding: 4px 12px;
   border-radius: 99px;
   background: #000b;
   font-size: 0.85rem;
+  white-space: nowrap;
 }
-
-.labels { right: 10px }
-.static { left: 50%; translate: -50%; white-space: nowrap }
 
 .circle {
   position: absolute;
@@ -36,11 +32,12 @@ hgroup p { margin: 0; color: #ccd3e8; font-size: 0.85rem }
   pointer-events: none;
 }
 
+/* A label leans toward the middle of the picture, so that it never runs over an edge. */
 .circle span {
   position: absolute;
   top: 100%;
   left: 50%;
-  translate: -50% 2px;
+  translate: calc(var(--across) * -1%) 2px;
   padding: 0 5px;
   border-radius: 4px;
   background: #000a;
@@ -49,7 +46,7 @@ hgroup p { margin: 0; color: #ccd3e8; font-size: 0.85rem }
   white-space: nowrap;
 }
 
-.circle.upper span { top: auto; bottom: 100%; translate: -50% -2px }
+.circle.upper span { top: auto; bottom: 100%; translate: calc(var(--across) * -1%) -2px }
 
 @media (prefers-reduced-motion: no-preference) {
   .circle { animation: close-in 0.6s ease-out }

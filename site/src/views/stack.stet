@@ -22,6 +22,19 @@ pub view Stack(game: Game, id: TargetId) {
   }
 
   <section class="panel stack-panel" aria-label="Picture">
+    // A companion may be in any corner, so these stay off the picture.
+    <div class="heading">
+      <hgroup>
+        <h2>{@picture.title()}</h2>
+        <p>"{words.kind_of(@picture)} · best in {words.best_month(@picture.target)}"</p>
+      </hgroup>
+      if @picture.confirmed_count() > 1 {
+        <label class="labels">
+          <input type="checkbox" role="switch" checked={edit @shows_labels}/>
+          "Labels"
+        </label>
+      }
+    </div>
     <div class="frame">
       <Photo
         target={@picture.target}
@@ -33,16 +46,6 @@ pub view Stack(game: Game, id: TargetId) {
       />
       for mark in photo.marks_of(@picture.target) key mark.feature {
         if @shows_labels and is_labeled(@picture, mark.feature) { <Circle mark={mark}/> }
-      }
-      <hgroup>
-        <h2>{@picture.title()}</h2>
-        <p>"{words.kind_of(@picture)} · best in {words.best_month(@picture.target)}"</p>
-      </hgroup>
-      if @picture.confirmed_count() > 1 {
-        <label class="labels">
-          <input type="checkbox" role="switch" checked={edit @shows_labels}/>
-          "Labels"
-        </label>
       }
       if @picture.light == 0 and observatory.shown_clarity == 0.0 {
         <p class="static">"Nothing but static, so far"</p>
@@ -58,11 +61,23 @@ fn is_labeled(picture: Picture, feature: Feature) -> Bool {
   feature != :body and picture.target.features.has(feature) and picture.is_confirmed(feature)
 }
 
+// The height of a label on the smallest phone, where the picture's own is 2.
+const label_height = 0.18
+
+// A label goes on the side that's away from the middle, if there's room for it.
+fn is_labeled_above(mark: Mark) -> Bool {
+  (above, below) = (1.0 + mark.at.y - mark.radius, 1.0 - mark.at.y - mark.radius)
+  above >= label_height and (mark.at.y < -0.1 or below < label_height)
+}
+
 view Circle(mark: Mark) {
+  live across = 50.0 + 50.0 * mark.at.x / plate.aspect
+
   <div
     class="circle"
-    class.upper={mark.at.y < -0.1}
-    style.left="{50.0 + 50.0 * mark.at.x / plate.aspect}%"
+    class.upper={is_labeled_above(mark)}
+    style.left="{@across}%"
+    style.--across={@across}
     style.top="{50.0 + 50.0 * mark.at.y}%"
     style.height="{100.0 * mark.radius}%"
   >

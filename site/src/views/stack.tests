@@ -169,6 +169,9 @@ test "no words or controls cover a picture but its labels, and none of those is 
   set_time_limit(240s)
   game = finished_game()
   tab = open_game(game)
+
+  // Otherwise a circle starts large, and closes in.
+  tab.set_reduced_motion(true)
   for picture in game.pictures.filter(it => it.confirmed_count() > 1) {
     tab.click(css(".planner button", showing: picture.title()))
     wait(1s)
