@@ -117,3 +117,11 @@ test "late in a game, dawn reports just that night's finds, and each sale is of 
 
   expect standing(tab)[1] == "$3,530"
 }
+
+test "a small phone shows the whole of the button that starts the night" {
+  set_time_limit(60s)
+  tab = open_game(known_game())
+  tab.resize(320, 640)
+  button = tab.bounding_box("Start observing")
+  expect button.x + button.width <= 320.0
+}
