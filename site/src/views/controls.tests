@@ -125,3 +125,21 @@ test "a small phone shows the whole of the button that starts the night" {
   button = tab.bounding_box("Start observing")
   expect button.x + button.width <= 320.0
 }
+
+fn do_buttons_fit(tab: BrowserTab, width: Int) -> Bool {
+  tab.resize(width, 640)
+  buttons = tab.bounding_boxes(css(".controls button"))
+  buttons.all(button => button.x >= 0.0 and button.x + button.width <= F64(width))
+    and not tab.overflows_horizontally(css(".controls .buttons"))
+    and not tab.overflows_horizontally(css(".controls .primary"))
+}
+
+test "at every stage of a night, its buttons and their words fit a window of any width" {
+  set_time_limit(120s)
+  tab = open_game(known_game())
+  stages = ["Fill the night", "Start observing", "Skip to dawn", "Next clear night"]
+  for button in stages {
+    tab.click(button)
+    expect [320, 360, 560, 960].filter(width => not do_buttons_fit(tab, width)) == []
+  }
+}
