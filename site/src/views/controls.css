@@ -39,6 +39,15 @@ small { color: var(--muted-foreground) }
   p { flex-basis: 100%; display: flex; flex-wrap: wrap; gap: 0 10px; align-items: baseline }
   strong { font-size: 1.05rem }
   .buttons { flex: 1; flex-wrap: nowrap }
-  .buttons button { padding-inline: 9px; font-size: 0.9rem }
-  .primary { flex: 1; min-width: 0 }
+
+  /* Where there's no room for them side by side, a button's words go on two lines. */
+  .buttons button {
+    flex: 0 1 auto;
+    padding-inline: 9px;
+    font-size: 0.9rem;
+    line-height: 1;
+    white-space: normal;
+  }
+
+  .buttons .primary { flex-grow: 1; min-width: auto }
 }
