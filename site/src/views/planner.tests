@@ -6,9 +6,12 @@ with test_tabs
 
 fn strip_of(row: Int) -> Text { css(".target:nth-child({row + 2}) .strip") }
 
+fn middle_of(tab: BrowserTab, slot: Int) -> F64 {
+  tab.bounding_box(strip_of(0)).width * (F64(slot) + 0.5) / 18.0
+}
+
 fn point_at_slot(tab: BrowserTab, row: Int, slot: Int) {
-  width = tab.bounding_box(strip_of(row)).width
-  tab.point_at(strip_of(row), width * (F64(slot) + 0.5) / 18.0, 15.0)
+  tab.point_at(strip_of(row), middle_of(tab, slot), 15.0)
 }
 
 fn drag_across(tab: BrowserTab, row: Int, from: Int, to: Int) {
@@ -61,6 +64,18 @@ test "a touch that turns into a scroll books nothing" {
   expect tab.count(css(".strip .mine")) == 1
   tab.cancel_touch()
   expect tab.count(css(".strip .mine")) == 0 and saved_game(tab).booked_minutes() == 0
+}
+
+test "a second finger on a row doesn't take the half hours between the two" {
+  set_time_limit(60s)
+  tab = open_game(known_game())
+  drag_across(tab, 1, 6, 11)
+  tab.finger_down(strip_of(0), middle_of(tab, 1), 15.0)
+  tab.finger_down(strip_of(0), middle_of(tab, 16), 15.0, finger: 2)
+  tab.finger_move(strip_of(0), middle_of(tab, 2), 15.0)
+  tab.finger_up()
+  tab.finger_up(finger: 2)
+  expect bookings(tab) == ".00...111111......"
 }
 
 test "the chart has the famous targets and two smudges, and gives no smudge away" {
