@@ -78,6 +78,35 @@ test "a second finger on a row doesn't take the half hours between the two" {
   expect bookings(tab) == ".00...111111......"
 }
 
+// Another pointer does the first few of these, somewhere else on the row.
+type Meddling = hover | touch | slide | lift
+
+fn meddle(tab: BrowserTab, step: Meddling) {
+  match step {
+    :hover => point_at_slot(tab, 0, 9)
+    :touch => tab.finger_down(strip_of(0), middle_of(tab, 16), 15.0, finger: 2)
+    :slide => tab.finger_move(strip_of(0), middle_of(tab, 14), 15.0, finger: 2)
+    :lift => tab.finger_up(finger: 2)
+  }
+}
+
+test "a drag books what its own pointer crossed, whatever another does before or after it moves" {
+  set_time_limit(120s)
+  tab = open_game(known_game())
+  for count in 1..=Meddling.all.size {
+    for moves_first in [false, true] {
+      tab.finger_down(strip_of(0), middle_of(tab, 1), 15.0)
+      if moves_first { tab.finger_move(strip_of(0), middle_of(tab, 3), 15.0) }
+      for step in Meddling.all[..count] { meddle(tab, step) }
+      if not moves_first { tab.finger_move(strip_of(0), middle_of(tab, 3), 15.0) }
+      tab.finger_up()
+      if Meddling.all[count - 1] is :touch | :slide { meddle(tab, :lift) }
+      expect bookings(tab) == ".000.............."
+      tab.click("Clear")
+    }
+  }
+}
+
 test "the chart has the famous targets and two smudges, and gives no smudge away" {
   set_time_limit(60s)
   tab = open_game(known_game())
