@@ -5,11 +5,14 @@ import ../rules/game { Game, TargetId }
 import ../rules/light
 import ../rules/planning { Sweep }
 
+// A drag follows only the pointer that began it, since another may be on the same row.
+data Drag { pointer: Int, slots: Sweep }
+
 pub view Strip(game: Game, id: TargetId) {
   // Nothing is booked until the pointer is let go, since a finger may turn out to be scrolling.
-  var drag: Sweep? = none
+  var drag: Drag? = none
   live outlook = planning.outlook(game, id)
-  live shown = with_drag(game, @drag)
+  live shown = with_drag(game, @drag?.slots)
 
   fn slot_at(event: PointerEvent) -> Int {
     count = game.bookings.size
@@ -18,21 +21,25 @@ pub view Strip(game: Game, id: TargetId) {
 
   fn begin(event: PointerEvent) {
     if event.button != 0 { return }
+    if @drag is some(drag) and drag.pointer != event.id { return }
     select(id)
     slot = slot_at(event)
-    @drag = Sweep { id, from: slot, to: slot, is_freeing: game.bookings[slot] == id }
+    slots = Sweep { id, from: slot, to: slot, is_freeing: game.bookings[slot] == id }
+    @drag = Drag { pointer: event.id, slots }
   }
 
   fn follow(event: PointerEvent) {
     slot = slot_at(event)
     observatory.preview(slot)
-    if edit @drag is some(drag) { drag.to = slot }
+    if edit @drag is some(drag) and drag.pointer == event.id { drag.slots.to = slot }
   }
 
-  fn finish() {
-    finished = @drag else return
+  // Ends this pointer's drag, if it has one, and returns what it crossed.
+  fn let_go(event: PointerEvent) -> Sweep? {
+    held = try @drag
+    if held.pointer != event.id { return none }
     @drag = none
-    observatory.sweep(finished)
+    held.slots
   }
 
   <div
@@ -41,8 +48,8 @@ pub view Strip(game: Game, id: TargetId) {
     on.pointerdown={begin(event)}
     on.pointermove={follow(event)}
     on.pointerleave={observatory.preview(none)}
-    on.pointerup={finish()}
-    on.pointercancel={@drag = none}
+    on.pointerup={if let_go(event) is some(slots) { observatory.sweep(slots) }}
+    on.pointercancel={_ = let_go(event)}
   >
     for slot, worth in @outlook key slot {
       owner = @shown[slot]
