@@ -1,4 +1,4 @@
-import test_tabs { BrowserTab, css }
+import test_tabs { BrowserTab, css, role }
 import ../helpers { known_game, open_game }
 import ../rules/moon
 
@@ -36,6 +36,14 @@ test "pointing at a half hour turns the sky to it" {
   expect across.is_near(0.5, 0.01) and down.is_near(0.8 * (1.0 - 56.0 / 92.0), 0.01)
   tab.hover(css("h1"))
   expect tab.texts(css(".panorama time")) == ["19:30"]
+}
+
+test "the sky goes back to the present when the chart is left by the keyboard" {
+  set_time_limit(60s)
+  tab = open_game(known_game())
+  tab.hover(css(".target.selected .strip"))
+  tab.press_in(role(:tab, "Workshop"), "enter")
+  expect tab.is_visible(css(".workshop")) and tab.texts(css(".panorama time")) == ["19:30"]
 }
 
 test "a target's path turns gold where it's booked" {
