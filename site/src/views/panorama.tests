@@ -1,6 +1,8 @@
+import json
 import test_tabs { BrowserTab, css, role }
 import ../helpers { known_game, open_game }
 import ../rules/moon
+import ../rules/saves { late_game }
 
 with test_tabs
 
@@ -44,6 +46,26 @@ test "the sky goes back to the present when the chart is left by the keyboard" {
   tab.hover(css(".target.selected .strip"))
   tab.press_in(role(:tab, "Workshop"), "enter")
   expect tab.is_visible(css(".workshop")) and tab.texts(css(".panorama time")) == ["19:30"]
+}
+
+// The chart's last row is a smudge that a new sky hasn't charted.
+test "whether its room is left or it's taken off the chart, a row leaves the clock right" {
+  set_time_limit(120s)
+  tab = open_game(late_game())
+
+  // If the page scrolled, the pointer would leave the row in the ordinary way.
+  tab.resize(1280, 1600)
+  for room in ["Workshop", "Gallery", "Logbook"] {
+    tab.hover(css(".target:last-of-type .strip"))
+    expect tab.texts(css(".panorama time")) != ["21:30"]
+    tab.press_in(role(:tab, room), "enter")
+    tab.click(role(:tab, "Tonight"))
+    expect tab.texts(css(".panorama time")) == ["21:30"]
+  }
+
+  tab.hover(css(".target:last-of-type .strip"))
+  tab.store(:local, "observatory", json.encode(known_game()))
+  expect tab.texts(css(".panorama time")) == ["19:30"]
 }
 
 test "a target's path turns gold where it's booked" {
