@@ -14,6 +14,12 @@ pub view Strip(game: Game, id: TargetId) {
   live outlook = planning.outlook(game, id)
   live shown = with_drag(game, @drag?.slots)
 
+  // A row that's taken away never hears the pointer leave it.
+  task end_preview {
+    _ending = on_exit(() => observatory.preview(none))
+    await sleep(forever)
+  }
+
   fn slot_at(event: PointerEvent) -> Int {
     count = game.bookings.size
     (event.x / event.width * F64(count)).floor().to_int_clamped(0, count - 1)
