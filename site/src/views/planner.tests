@@ -57,6 +57,20 @@ test "a drag across the whole night books only the hours after a target rises" {
   expect bookings(tab) == "..........22222222"
 }
 
+// Tab goes from a target's name to its half hours.
+fn enter_row(tab: BrowserTab, title: Str) { tab.press_in("Show {title}", "tab") }
+
+test "the keyboard can book one half hour of its choice, and see the sky then" {
+  set_time_limit(60s)
+  tab = open_game(known_game())
+  enter_row(tab, "Hare Nebula")
+  for key in ["right", "right", "right", "left", "space"] { tab.press(key) }
+  expect bookings(tab) == "..1..............."
+  expect tab.texts(css(".panorama time")) == ["20:45"]
+  tab.press("tab")
+  expect tab.texts(css(".panorama time")) == ["19:30"]
+}
+
 test "a touch that turns into a scroll books nothing" {
   set_time_limit(60s)
   tab = open_game(known_game())
