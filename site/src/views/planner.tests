@@ -1,3 +1,4 @@
+import json
 import test_tabs { BrowserTab, css }
 import ../helpers { known_game, open_game, saved_game }
 import ../rules/saves { late_game }
@@ -69,6 +70,38 @@ test "the keyboard can book one half hour of its choice, and see the sky then" {
   expect tab.texts(css(".panorama time")) == ["20:45"]
   tab.press("tab")
   expect tab.texts(css(".panorama time")) == ["19:30"]
+}
+
+fn outcome(tab: BrowserTab) -> List<Text> {
+  [bookings(tab)] + tab.texts(css(".panorama time, .stack-panel h2"))
+}
+
+// This row has half hours that are gone, free, its own, another's and below the horizon.
+test "on every half hour of a row, a key does just what a click does" {
+  set_time_limit(180s)
+  var game = known_game()
+  for slot in [0, 3] { game.book(4, slot) }
+  game.book(1, 4)
+  for _ in 0..2 { game.pass_slot() }
+
+  tab = open_game(game)
+  clicked = List.filled_by(18, slot => {
+    drag_across(tab, 3, slot, slot)
+    outcome(tab)
+  })
+
+  expect clicked[17][0] == "4.4.44............"
+
+  tab.hover(css("h1"))
+  tab.store(:local, "observatory", json.encode(game))
+  tab.reload()
+  enter_row(tab, "Foxglove Galaxy")
+  for key in ["end", "right", "home", "left"] { tab.press(key) }
+  for slot in 0..18 {
+    tab.press(if slot % 2 == 0 { "space" } else { "enter" })
+    expect outcome(tab) == clicked[slot]
+    tab.press("right")
+  }
 }
 
 test "a touch that turns into a scroll books nothing" {
