@@ -24,6 +24,10 @@ i { flex: 1; min-height: 2px; background: var(--starlight); opacity: 0.62 }
 .mine i { background: var(--gold); opacity: 1 }
 .past { opacity: 0.4 }
 
+/* The ring goes round the half hour that the keyboard is on, and not the whole row. */
+.strip:focus-visible { outline: none; box-shadow: none }
+.strip:focus-visible .cursor { outline: 2px solid var(--foreground); opacity: 1 }
+
 @media (hover: hover) {
   span:not(.down, .past):hover { outline: 1px solid var(--gold) }
 }

@@ -1,6 +1,8 @@
 // A target's half hours, as bars that are taller where the light is better. Dragging across them
-// books them, or frees them if the drag began on one of the target's own.
+// books them, or frees them if the drag began on one of the target's own. The keyboard moves along
+// them with the arrows, and books or frees one at a time.
 import ../observatory { select }
+import ../rules/calendar { clock_time }
 import ../rules/game { Game, TargetId }
 import ../rules/light
 import ../rules/planning { Sweep }
@@ -14,6 +16,10 @@ pub view Strip(game: Game, id: TargetId) {
   live outlook = planning.outlook(game, id)
   live shown = with_drag(game, @drag?.slots)
 
+  // The half hour that the keyboard is on. The next night may be too short to have it.
+  var reached = 0
+  live cursor = min(@reached, game.bookings.size - 1)
+
   // A row that's taken away never hears the pointer leave it.
   task end_preview {
     _ending = on_exit(() => observatory.preview(none))
@@ -25,13 +31,35 @@ pub view Strip(game: Game, id: TargetId) {
     (event.x / event.width * F64(count)).floor().to_int_clamped(0, count - 1)
   }
 
+  // Turns to this target and half hour, and returns what a press there would do.
+  fn pick(slot: Int) -> Sweep {
+    select(id)
+    move_to(slot)
+    Sweep { id, from: slot, to: slot, is_freeing: game.bookings[slot] == id }
+  }
+
+  fn move_to(slot: Int) {
+    @reached = slot.clamp(0, game.bookings.size - 1)
+    observatory.preview(@reached)
+  }
+
+  fn press(event: KeyEvent) {
+    if event.alt or event.ctrl or event.meta { return }
+    match event.key {
+      "ArrowLeft" => move_to(@cursor - 1)
+      "ArrowRight" => move_to(@cursor + 1)
+      "Home" => move_to(0)
+      "End" => move_to(game.bookings.size - 1)
+      " " | "Enter" => if not event.repeat { observatory.sweep(pick(@cursor)) }
+      else => return
+    }
+    event.prevent_default()
+  }
+
   fn begin(event: PointerEvent) {
     if event.button != 0 { return }
     if @drag is some(drag) and drag.pointer != event.id { return }
-    select(id)
-    slot = slot_at(event)
-    slots = Sweep { id, from: slot, to: slot, is_freeing: game.bookings[slot] == id }
-    @drag = Drag { pointer: event.id, slots }
+    @drag = Drag { pointer: event.id, slots: pick(slot_at(event)) }
   }
 
   fn follow(event: PointerEvent) {
@@ -50,7 +78,14 @@ pub view Strip(game: Game, id: TargetId) {
 
   <div
     class="strip"
-    aria-hidden="true"
+    role="listbox"
+    tabindex="0"
+    aria-label="Half hours on {game.pictures[id].title()}"
+    aria-orientation="horizontal"
+    aria-multiselectable="true"
+    aria-activedescendant="slot-{id}-{@cursor}"
+    on.keydown={press(event)}
+    on.blur={observatory.preview(none)}
     on.pointerdown={begin(event)}
     on.pointermove={follow(event)}
     on.pointerleave={observatory.preview(none)}
@@ -59,14 +94,21 @@ pub view Strip(game: Game, id: TargetId) {
   >
     for slot, worth in @outlook key slot {
       owner = @shown[slot]
+      percent = 100 * worth / light.at_best(game.gear)
       <span
+        id="slot-{id}-{slot}"
+        role="option"
+        aria-label="{clock_time(game.night.start_of(slot))}, {percent}% light"
+        aria-selected={owner == id}
+        aria-disabled={worth == 0 or slot < game.slots_passed}
+        class.cursor={slot == @cursor}
         class.down={worth == 0}
         class.mine={owner == id}
         class.taken={owner is not none and owner != id}
         class.past={slot < game.slots_passed}
       >
         if worth > 0 {
-          <i style.height="{100 * worth / light.at_best(game.gear)}%"></i>
+          <i style.height="{percent}%"></i>
         }
       </span>
     }
