@@ -103,7 +103,9 @@ view Page() {
         <details class="wide-only keys">
           <summary>"Keyboard shortcuts"</summary>
           <shortcuts.Sheet commands={keys.commands}/>
-          <p>"Tab to a row's bars, move along them with ← and →, and book or free one with Space."</p>
+          <p>
+            "Tab to a row's bars, move along them with ← and →, and book or free one with Space."
+          </p>
         </details>
       </Guide>
     }

@@ -1,5 +1,5 @@
 import json
-import test_tabs { css, open_blank_tab, open_tab, role, wait }
+import test_tabs { BrowserTab, css, open_blank_tab, open_tab, role, wait }
 import ./helpers { known_game, observe, open_game, saved_game }
 import ./rules/game { Game }
 import ./rules/player { play_greedy_night }
@@ -28,6 +28,20 @@ test "a night can be planned and started from the keyboard, but not from another
   tab.click("Tonight")
   tab.press("n")
   expect tab.is_visible("Pause") and saved_game(tab).booked_minutes() == 180
+}
+
+fn hold(tab: BrowserTab, key: Str, repeats: Int) {
+  tab.key_down(key)
+  for _ in 0..repeats { tab.key_repeat(key) }
+  tab.key_up(key)
+}
+
+test "holding N a little too long still starts the night" {
+  set_time_limit(60s)
+  tab = open_game(known_game())
+  tab.click("Fill the night")
+  hold(tab, "n", 1)
+  expect tab.is_visible("Pause")
 }
 
 test "a new sky replaces the game only if that's confirmed" {
