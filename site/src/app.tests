@@ -44,6 +44,27 @@ test "holding N a little too long still starts the night" {
   expect tab.is_visible("Pause")
 }
 
+test "a key that's held switches something once, and only the keys that step go on stepping" {
+  set_time_limit(120s)
+  tab = open_game(known_game())
+  hold(tab, "j", 2)
+  hold(tab, "k", 1)
+  hold(tab, "a", 3)
+  hold(tab, "z", 1)
+  expect tab.texts(css(".booked")) == ["0 h", "2 h", "0 h", "0 h", "0 h", "0 h"]
+
+  tab.focus(css(".target:last-of-type .strip"))
+  for repeats in 1..=3 {
+    for key in ["n", "space", "enter"] {
+      before = tab.texts(css(".controls p, .booked"))
+      hold(tab, key, repeats)
+      expect tab.texts(css(".controls p, .booked")) != before
+      hold(tab, key, repeats)
+      expect tab.texts(css(".controls p, .booked")) == before
+    }
+  }
+}
+
 test "a new sky replaces the game only if that's confirmed" {
   set_time_limit(60s)
   var game = known_game()
