@@ -56,7 +56,9 @@ view Page() {
   <div
     class="page"
     on.keydown={
-      if @room == :tonight and @listener.press(event, keys.commands) is some(key) { keys.run(key) }
+      if @room == :tonight and @listener.press(event, keys.commands) is some(key) {
+        keys.run(key, event.repeat)
+      }
     }
   >
     <header>

@@ -13,13 +13,14 @@ pub const commands: List<Command<Key>> = [
   Command { id: :proceed, label: "Start, pause, or go to the next night", keys: "n" },
 ]
 
-pub fn run(key: Key) {
+// `is_repeat` is true while a key is being held down.
+pub fn run(key: Key, is_repeat: Bool) {
   match key {
     :next_target => step_selection(1)
     :previous_target => step_selection(-1)
     :add_hour => observatory.add_hour(observatory.selected)
     :remove_hour => observatory.remove_hour(observatory.selected)
-    :proceed => observatory.proceed()
+    :proceed => if not is_repeat { observatory.proceed() }
   }
 }
 
