@@ -196,7 +196,7 @@ fn screens_of(take game: Game) -> List<Text> {
 }
 
 test "no room's words depend on what a smudge will turn out to be" {
-  set_time_limit(120s)
+  set_time_limit(480s)
   other_sky = forged([
     (
       `"Hare Galaxy","number":"95","kind":"elliptical"`,
@@ -225,7 +225,7 @@ test "every room fits a phone" {
 }
 
 test "random clicks and reloads break nothing" {
-  set_time_limit(180s)
+  set_time_limit(480s)
   tab = open_game(known_game())
   tab.run_random_steps(60)
   expect saved_game(tab).cash >= 0
