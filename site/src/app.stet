@@ -4,6 +4,7 @@ import widgets/shortcuts
 import widgets/tabs
 import widgets/toasts
 import widgets/tooltips
+import ./archive
 import ./keys
 import ./observatory
 import ./rules/game { Game }
@@ -20,8 +21,8 @@ import ./views/workshop { Workshop }
 import ./words
 
 // Nothing but a yes to the question erases a game, and no other handler can make a new one.
-claim before observatory.start_over() { dialog.confirm returned true }
-claim never uses Game.new except [observatory.start_over, observatory.first_game]
+claim before archive.erase() { dialog.confirm returned true }
+claim never uses Game.new except [archive.erase, archive.first_game]
 
 table Room | title: Str {
   tonight  | "Tonight"
@@ -50,7 +51,7 @@ action ask_to_start_over() {
 }
 
 view Page() {
-  var shows_guide = observatory.is_first_visit
+  var shows_guide = archive.is_first_visit
   var listener = shortcuts.Listener()
 
   <div
@@ -88,7 +89,7 @@ view Page() {
       </button>
     </header>
     <main>
-      if observatory.is_save_damaged {
+      if archive.is_damaged {
         <p class="alert warning">"Your saved game couldn't be read, so this is a new one."</p>
       }
       <tabs.Panel id="rooms">

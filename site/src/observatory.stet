@@ -1,6 +1,6 @@
-// The game that's being played, which is saved in the browser after every change.
-import storage
+// The game that's being played, what's on show, and the clock that runs a night.
 import widgets/toasts
+import ./archive { play }
 import ./rules/calendar { slot_minutes }
 import ./rules/game { Game, TargetId }
 import ./rules/gear { Model }
@@ -14,15 +14,7 @@ const idle_time = 130.0
 // Developing a picture is slow, so it's redrawn only this often in a slot.
 const redraws_in_slot = 10.0
 
-var first_game = new_game()
-
-// If another tab takes over the game, this one stops, so that they don't both run the night.
-live saved = storage.slot("observatory", @first_game, on.outside_change: pause())
-
-pub live game = @saved.value
-
-pub live is_save_damaged = @saved.is_unreadable
-pub live is_first_visit = @saved.found is none and not @is_save_damaged
+pub live game = archive.game
 
 // The target whose picture is on show. Another tab may start a new game that hasn't charted it.
 var chosen: TargetId = 0
@@ -57,12 +49,10 @@ pub live shown_clarity = @game.pictures[@selected].clarity(
   coming: F64(@arriving_light) * (@slot_progress * redraws_in_slot).floor() / redraws_in_slot
 )
 
-fn new_game() -> Game { Game(u32(Random.below(1 << 32))) }
-
 pub fn start_over() {
   pause()
   select(0)
-  @saved.set(new_game())
+  archive.erase()
 }
 
 pub fn select(id: TargetId) { @chosen = id }
@@ -71,24 +61,22 @@ pub fn preview(slot: Int?) { @previewed_slot = slot }
 
 pub fn add_hour(id: TargetId) {
   select(id)
-  @saved.change(it => planning.add_hour(edit it, id))
+  play(:add_hour(id))
 }
 
-pub fn remove_hour(id: TargetId) { @saved.change(it => planning.remove_hour(edit it, id)) }
+pub fn remove_hour(id: TargetId) { play(:remove_hour(id)) }
 
-pub fn sweep(slots: Sweep) { @saved.change(it => slots.apply(edit it)) }
+pub fn sweep(slots: Sweep) { play(:sweep(slots)) }
 
-pub fn fill_night(id: TargetId) { @saved.change(it => planning.fill_night(edit it, id)) }
+pub fn fill_night(id: TargetId) { play(:fill_night(id)) }
 
-pub fn clear_night() { @saved.change(it => planning.clear_night(edit it)) }
+pub fn clear_night() { play(:clear_night) }
 
-pub fn sell_prints(id: TargetId) { @saved.change(it => it.sell_prints(id)) }
+pub fn sell_prints(id: TargetId) { play(:sell_prints(id)) }
 
-pub fn sell_all_prints() {
-  @saved.change(it => for id in 0..it.pictures.size { it.sell_prints(id) })
-}
+pub fn sell_all_prints() { play(:sell_all_prints) }
 
-pub fn buy(model: Model) { @saved.change(it => it.buy(model)) }
+pub fn buy(model: Model) { play(:buy(model)) }
 
 // Starts or pauses the night, or at dawn goes on to the next.
 pub fn proceed() {
@@ -113,13 +101,13 @@ pub fn skip_to_dawn() {
   }
 
   before = copy @game
-  @saved.change(it => while not it.is_dawn() { it.pass_slot() })
+  play(:skip_to_dawn)
   announce(before)
 }
 
 pub fn begin_next_night() {
   pause()
-  @saved.change(it => it.begin_next_night())
+  play(:begin_next_night)
 }
 
 task run_night {
@@ -136,7 +124,7 @@ task run_night {
 
     await watch_slot(if @pointing_at is none { idle_time } else { exposing_time })
     before = copy @game
-    @saved.change(it => it.pass_slot())
+    play(:pass_slot)
     @slot_progress = 0.0
     announce(before)
   }

@@ -53,6 +53,7 @@ pub view Strip(game: Game, id: TargetId) {
       " " | "Enter" => if not event.repeat { observatory.sweep(pick(@cursor)) }
       else => return
     }
+
     event.prevent_default()
   }
 
