@@ -121,7 +121,7 @@ fn numbers_in(text: Str) -> List<(Int, Int)> {
 
 const digits = ascii_set("0123456789")
 
-// The largest counts are 2^56, and the last such day that's in April.
+// The long numbers are the largest count, 2^56, and the last 10 April before that day.
 test "whichever number of a save is damaged, it's refused or else can be played for a year" {
   set_time_limit(120s)
   damage = each("0", "-1", "1e308", "72057594037927936", "72057594037927739")
