@@ -143,3 +143,56 @@ test "at every stage of a night, its buttons and their words fit a window of any
     expect [320, 360, 560, 960].filter(width => not do_buttons_fit(tab, width)) == []
   }
 }
+
+test "Sleep instead ignores a second click, and steady clicking still goes on" {
+  set_time_limit(60s)
+  tab = open_game(known_game())
+  for expected in ["2 15 September", "2 15 September", "3 24 September"] {
+    tab.click("Sleep instead")
+    expect tab.texts(css(".panorama h2")) == ["Night {expected}, year 1"]
+    wait(300ms)
+  }
+}
+
+// The second click lands on whatever has come under the pointer since the first.
+fn click_twice(tab: BrowserTab) {
+  for _ in 0..2 {
+    tab.pointer_down()
+    tab.pointer_up()
+    wait(150ms)
+  }
+}
+
+test "two clicks on Clear don't sleep through the night" {
+  set_time_limit(60s)
+  tab = open_game(known_game())
+  tab.resize(1366, 768)
+  tab.click("Fill the night")
+  wait(1s)
+  tab.hover("Clear")
+  click_twice(tab)
+  expect saved_game(tab).night_number == 1 and status(tab)[0] == "0 h of 9 h booked"
+}
+
+test "on a phone, two clicks near the left end of Next clear night go on by one night" {
+  set_time_limit(60s)
+  var game = known_game()
+  observe(edit game, 0, to: 0)
+  tab = open_game(game)
+  tab.resize(390, 800)
+  tab.point_at("Next clear night", 50.0, 15.0)
+  click_twice(tab)
+  expect saved_game(tab).night_number == 2
+}
+
+test "on a phone, two clicks on Sell all prints leave it dawn" {
+  set_time_limit(60s)
+  var game = known_game()
+  observe(edit game, 0)
+  tab = open_game(game)
+  tab.resize(390, 800)
+  tab.hover("Sell all prints for $36")
+  click_twice(tab)
+  expect saved_game(tab).night_number == 1 and status(tab)[0] == "Dawn"
+  expect standing(tab)[1] == "$206"
+}
