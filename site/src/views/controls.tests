@@ -1,3 +1,4 @@
+import json
 import test_tabs { BrowserTab, becomes_true, css, open_tab, wait }
 import ../helpers { known_game, observe, open_game, saved_game }
 import ../rules/saves { late_game }
@@ -195,4 +196,55 @@ test "on a phone, two clicks on Sell all prints leave it dawn" {
   click_twice(tab)
   expect saved_game(tab).night_number == 1 and status(tab)[0] == "Dawn"
   expect standing(tab)[1] == "$206"
+}
+
+type Stage = unbooked | booked | running | dawn | dawn_with_prints
+
+fn go_to_stage(tab: BrowserTab, stage: Stage) {
+  var game = known_game()
+  match stage {
+    :unbooked => {}
+    :booked | :running => for slot in 0..9 { game.book(0, slot) }
+    :dawn => observe(edit game, 0, to: 0)
+    :dawn_with_prints => observe(edit game, 0)
+  }
+
+  if tab.is_visible("Pause") { tab.click("Pause") }
+  tab.store(:local, "observatory", json.encode(game))
+  if stage == :running { tab.click("Start observing") }
+  wait(500ms)
+}
+
+test "a double click on either end of any button passes a night only if its first click does" {
+  set_time_limit(480s)
+  tab = open_game(known_game())
+  tab.resize(each(320, 390, 1366), 800)
+  for stage in Stage.all {
+    go_to_stage(tab, stage)
+    for button in tab.texts(css(".controls button")) {
+      nights = if button == "Sleep instead" or button == "Next clear night" { 1 } else { 0 }
+      for share in [0.1, 0.9] {
+        tab.point_at(button, tab.bounding_box(button).width * share, 10.0)
+        click_twice(tab)
+        expect (stage, button, saved_game(tab).night_number) == (stage, button, 1 + nights)
+        go_to_stage(tab, stage)
+      }
+    }
+  }
+}
+
+test "if dawn comes during a double click on the bar, no night is passed" {
+  set_time_limit(120s)
+  var game = known_game()
+  game.book(0, 17)
+  for _ in 0..17 { game.pass_slot() }
+  tab = open_game(game)
+  tab.click("Carry on")
+  wait(600ms)
+  tab.hover("Pause")
+  tab.pointer_down()
+  expect becomes_true(450ms, () => tab.is_visible("Next clear night"))
+  tab.pointer_up()
+  tab.click("Next clear night")
+  expect saved_game(tab).night_number == 1
 }
