@@ -156,6 +156,7 @@ test "the nights that are forecast are the nights that come" {
   tab = open_game(known_game())
   forecast = tab.texts(css(".outlook li"))
   for promised in forecast {
+    wait(500ms)
     tab.click("Sleep instead")
     date = tab.texts(css(".panorama small"))[0].cut(',').0
     lit = tab.texts(css(".moon-name"))[0].cut(',').1 else panic("the Moon has no figure")

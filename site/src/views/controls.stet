@@ -6,54 +6,78 @@ import ../rules/game { Game }
 import ../rules/planning
 import ../words
 
+// A night can't be had back, so the buttons that pass one wait this many milliseconds after a
+// press. Otherwise they'd take the second half of a double click.
+const double_click_time = 500.0
+
+// This is the event's own time, since on a busy page its handler may run much later.
+var last_press: F64? = none
+
 pub view Controls(game: Game) {
   live selected = game.pictures[observatory.selected]
   live offer = game.pictures.sum(picture => picture.offer())
 
-  <div class="controls">
+  // While the night runs, dawn may bring Next clear night under a press that began elsewhere.
+  <div
+    class="controls"
+    on.pointerdown={if observatory.is_running { @last_press = event.time_stamp }}
+  >
     <p role="status">
       <strong>{headline(game, observatory.is_running)}</strong>
       <small>{detail(game, observatory.is_running)}</small>
     </p>
     <div class="buttons">
       if observatory.is_running {
-        <button class="ghost" on.click={observatory.skip_to_dawn()}>
+        <BarButton class="ghost" on.press={observatory.skip_to_dawn()}>
           <Icon name={icons.fast_forward}/>
           "Skip to dawn"
-        </button>
+        </BarButton>
       } else if game.is_dawn() {
         if @offer > 0 {
-          <button on.click={observatory.sell_all_prints()}>
+          <BarButton on.press={observatory.sell_all_prints()}>
             "Sell all prints for {words.dollars(@offer)}"
-          </button>
+          </BarButton>
         }
       } else {
         if planning.has_work_left(game) {
-          <button class="ghost" on.click={observatory.clear_night()}>"Clear"</button>
+          <BarButton class="ghost" on.press={observatory.clear_night()}>"Clear"</BarButton>
         } else {
-          <button class="ghost" on.click={observatory.begin_next_night()}>"Sleep instead"</button>
+          <BarButton class="ghost" passes_night={true} on.press={observatory.begin_next_night()}>
+            "Sleep instead"
+          </BarButton>
         }
-        <button
+        <BarButton
           disabled={planning.openings(game, observatory.selected).is_empty()}
           data-tip="Give every free half hour to {@selected.title()}"
-          on.click={observatory.fill_night(observatory.selected)}
+          on.press={observatory.fill_night(observatory.selected)}
         >
           "Fill the night"
-        </button>
+        </BarButton>
       }
       <MainButton game={game}/>
     </div>
   </div>
 }
 
+view BarButton(passes_night: Bool = false, on.press, children: view(), ...button) {
+  fn press(time: F64) {
+    if passes_night and @last_press is some(last) and time - last < double_click_time { return }
+    @last_press = time
+    on.press()
+  }
+
+  <button on.click={press(event.time_stamp)} ...>children()</button>
+}
+
 // It's one element all night, so that it keeps the keyboard's focus.
 view MainButton(game: Game) {
   live is_idle = not observatory.is_running and not game.is_dawn()
 
-  <button
+  <BarButton
     class="primary"
+    passes_night={game.is_dawn()}
     disabled={@is_idle and not planning.has_work_left(game)}
-    on.click={
+    on.press={
       observatory.proceed()
 
       // On a phone, the picture may be far above the chart.
@@ -70,7 +94,7 @@ view MainButton(game: Game) {
       <Icon name={icons.telescope}/>
       if game.slots_passed == 0 { "Start observing" } else { "Carry on" }
     }
-  </button>
+  </BarButton>
 }
 
 fn headline(game: Game, is_running: Bool) -> Text {

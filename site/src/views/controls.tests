@@ -25,6 +25,7 @@ test "a night is booked, watched until dawn, paid for, and followed by another" 
   expect tab.texts(css(".figures dd"))[..2] == ["1 h", "10.7"]
   expect status(tab) == ["Dawn", "1 discovery paid $10."] and standing(tab) == ["1 of 66", "$10"]
   tab.click("Sell all prints for $12")
+  wait(500ms)
   tab.click("Next clear night")
   expect standing(tab) == ["1 of 66", "$22"] and saved_game(tab).night_number == 2
   expect tab.count(css(".strip .mine")) == 0
@@ -77,6 +78,7 @@ test "a double click at dawn doesn't skip a night or start one" {
   expect status(tab) == ["Dawn", "Nothing new, but every exposure is kept."]
   tab.double_click("Next clear night")
   expect saved_game(tab).night_number == 2
+  wait(500ms)
   tab.click("Sleep instead")
   expect saved_game(tab).night_number == 3
 }
@@ -140,6 +142,7 @@ test "at every stage of a night, its buttons and their words fit a window of any
   tab = open_game(known_game())
   stages = ["Fill the night", "Start observing", "Skip to dawn", "Next clear night"]
   for button in stages {
+    wait(500ms)
     tab.click(button)
     expect [320, 360, 560, 960].filter(width => not do_buttons_fit(tab, width)) == []
   }
@@ -153,6 +156,24 @@ test "Sleep instead ignores a second click, and steady clicking still goes on" {
     expect tab.texts(css(".panorama h2")) == ["Night {expected}, year 1"]
     wait(300ms)
   }
+}
+
+test "the wait is half a second, and neither the other buttons nor N have one" {
+  set_time_limit(60s)
+  tab = open_game(known_game())
+  for button in ["Fill the night", "Clear", "Fill the night", "Start observing", "Skip to dawn"] {
+    tab.click(button)
+  }
+
+  tab.click("Sell all prints for $36")
+  tab.press("n")
+  expect saved_game(tab).night_number == 2 and standing(tab)[1] == "$206"
+  wait(490ms)
+  tab.click("Sleep instead")
+  expect saved_game(tab).night_number == 2
+  wait(10ms)
+  tab.click("Sleep instead")
+  expect saved_game(tab).night_number == 3
 }
 
 // The second click lands on whatever has come under the pointer since the first.
@@ -221,7 +242,7 @@ test "a double click on either end of any button passes a night only if its firs
   tab.resize(each(320, 390, 1366), 800)
   for stage in Stage.all {
     go_to_stage(tab, stage)
-    for button in tab.texts(css(".controls button")) {
+    for button in tab.texts(css(".controls button:enabled")) {
       nights = if button == "Sleep instead" or button == "Next clear night" { 1 } else { 0 }
       for share in [0.1, 0.9] {
         tab.point_at(button, tab.bounding_box(button).width * share, 10.0)
