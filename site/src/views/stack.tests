@@ -184,3 +184,22 @@ test "no words or controls cover a picture but its labels, and none of those is 
     }
   }
 }
+
+fn are_apart(boxes: [BoundingBox]) -> Bool {
+  boxes.all(one => boxes.count(other => overlap(one, other)) == 1)
+}
+
+test "the Saffron Galaxy's four labels are inside the picture, and none covers another" {
+  set_time_limit(120s)
+  tab = open_game(finished_game())
+  tab.set_reduced_motion(true)
+  tab.click(css(".planner button", showing: "Saffron Galaxy"))
+  wait(1s)
+  expect tab.texts(css(".circle span"))
+    == ["Spiral arms", "Dust lanes", "Newborn stars", "Faint companion"]
+  for width in [320, 390, 1366] {
+    tab.resize(width, 800)
+    (frame, labels) = (tab.bounding_box(css("#picture")), tab.bounding_boxes(css(".circle span")))
+    expect labels.all(label => encloses(frame, label)) and are_apart(labels)
+  }
+}
