@@ -165,7 +165,7 @@ fn encloses(outer: BoundingBox, inner: BoundingBox) -> Bool {
     and inner.y + inner.height <= outer.y + outer.height
 }
 
-test "no words or controls cover a picture but its labels, and none of those is cut off" {
+test "no words or controls cover a picture but its labels, and none of those is cut off or hidden" {
   set_time_limit(240s)
   game = finished_game()
   tab = open_game(game)
@@ -175,12 +175,13 @@ test "no words or controls cover a picture but its labels, and none of those is 
   for picture in game.pictures.filter(it => it.confirmed_count() > 1) {
     tab.click(css(".planner button", showing: picture.title()))
     wait(1s)
-    for width in [320, 1280] {
+    for width in [320, 390, 1280] {
       tab.resize(width, 800)
       frame = tab.bounding_box(css("#picture"))
       others = tab.bounding_boxes(css(".stack-panel :is(hgroup, h3, p, label, button, dl, li)"))
       expect not others.any(other => overlap(other, frame))
-      expect tab.bounding_boxes(css(".circle span")).all(label => encloses(frame, label))
+      labels = tab.bounding_boxes(css(".circle span"))
+      expect labels.all(label => encloses(frame, label)) and are_apart(labels)
     }
   }
 }
