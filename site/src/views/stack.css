@@ -23,37 +23,39 @@ hgroup p { margin: 0; color: var(--muted-foreground); font-size: 0.82rem; line-h
   white-space: nowrap;
 }
 
-.circle {
+.circle { position: absolute; aspect-ratio: 1; translate: -50% -50%; pointer-events: none }
+
+.circle::before {
+  content: "";
   position: absolute;
-  aspect-ratio: 1;
-  translate: -50% -50%;
+  inset: 0;
   border: 1px solid #7fdcb4b0;
   border-radius: 50%;
-  pointer-events: none;
 }
 
-/* A label leans toward the middle of the picture, so that it never runs over an edge. */
+/* A label, and the tie that runs from it back to its circle. */
+.circle :is(span, i) { position: absolute; top: var(--anchor-y); left: var(--anchor-x) }
+.circle i { height: 1px; background: var(--found); transform-origin: 0 50% }
+
+/* Even with enlarged text, a label fits on one of the lines of art/labels.stet. */
 .circle span {
-  position: absolute;
-  top: 100%;
-  left: 50%;
-  translate: calc(var(--across) * -1%) 2px;
   padding: 0 5px;
   border-radius: 4px;
   background: #000a;
   color: var(--found);
-  font-size: 0.74rem;
+  font-size: min(0.74rem, 3.8cqw);
+  line-height: 1.4;
   white-space: nowrap;
 }
 
-.circle.upper span { top: auto; bottom: 100%; translate: calc(var(--across) * -1%) -2px }
-
 @media (prefers-reduced-motion: no-preference) {
-  .circle { animation: close-in 0.6s ease-out }
+  .circle { animation: fade-in 0.6s ease-out }
+  .circle::before { animation: close-in 0.6s ease-out }
   .meter i { transition: width 0.4s }
 }
 
-@keyframes close-in { from { scale: 2.2; opacity: 0 } }
+@keyframes fade-in { from { opacity: 0 } }
+@keyframes close-in { from { scale: 2.2 } }
 
 .figures {
   display: grid;

@@ -1,12 +1,13 @@
 // One target's picture, with what has been found in it and what its prints will fetch.
 import icons { Icon }
+import ../art/labels { Label }
 import ../art/plate { Mark }
 import ../observatory
 import ../rules/game { Game, TargetId }
 import ../rules/light
 import ../rules/picture { Picture }
 import ../rules/planning
-import ../rules/target { Edition, Feature, confidence }
+import ../rules/target { Edition, Feature, Target, confidence }
 import ../words
 import ./photo { Photo, full_width }
 
@@ -16,6 +17,8 @@ data Prospect { light_by_dawn: Size, outlook: List<Size> }
 pub view Stack(game: Game, id: TargetId) {
   var shows_labels = true
   live picture = game.pictures[id]
+  live marks = marks_to_label(@picture.target)
+  live arranged = labels.arrange(@marks).sorted_by(label => label.mark.feature.clarity)
   live prospect = Prospect {
     light_by_dawn: planning.light_by_dawn(game, id),
     outlook: planning.outlook(game, id),
@@ -44,8 +47,8 @@ pub view Stack(game: Game, id: TargetId) {
         role="img"
         aria-label="{@picture.title()}, at a clarity of {words.tenths(@picture.clarity_tenths())}"
       />
-      for mark in photo.marks_of(@picture.target) key mark.feature {
-        if @shows_labels and is_labeled(@picture, mark.feature) { <Circle mark={mark}/> }
+      for label in @arranged key label.mark.feature {
+        if @shows_labels and @picture.is_confirmed(label.mark.feature) { <Circle label={label}/> }
       }
       if @picture.light == 0 and observatory.shown_clarity == 0.0 {
         <p class="static">"Nothing but static, so far"</p>
@@ -57,31 +60,30 @@ pub view Stack(game: Game, id: TargetId) {
   </section>
 }
 
-fn is_labeled(picture: Picture, feature: Feature) -> Bool {
-  feature != :body and picture.target.features.has(feature) and picture.is_confirmed(feature)
+// Features that are still to be found are given their places too, so that no label ever moves.
+fn marks_to_label(target: Target) -> List<Mark> {
+  photo.marks_of(target).filter(it => it.feature != :body and target.features.has(it.feature))
 }
 
-// The height of a label on the smallest phone, where the picture's own is 2.
-const label_height = 0.18
-
-// A label goes on the side that's away from the middle, if there's room for it.
-fn is_labeled_above(mark: Mark) -> Bool {
-  (above, below) = (1.0 + mark.at.y - mark.radius, 1.0 - mark.at.y - mark.radius)
-  above >= label_height and (mark.at.y < -0.1 or below < label_height)
-}
-
-view Circle(mark: Mark) {
-  live across = 50.0 + 50.0 * mark.at.x / plate.aspect
+view Circle(label: Label) {
+  live mark = label.mark
+  live reach = label.anchor() - @mark.at
 
   <div
     class="circle"
-    class.upper={is_labeled_above(mark)}
-    style.left="{@across}%"
-    style.--across={@across}
-    style.top="{50.0 + 50.0 * mark.at.y}%"
-    style.height="{100.0 * mark.radius}%"
+    style.left="{50.0 + 50.0 * @mark.at.x / plate.aspect}%"
+    style.top="{50.0 + 50.0 * @mark.at.y}%"
+    style.height="{100.0 * @mark.radius}%"
+    style.--anchor-x="{50.0 + 50.0 * @reach.x / @mark.radius}%"
+    style.--anchor-y="{50.0 + 50.0 * @reach.y / @mark.radius}%"
   >
-    <span>{mark.feature.title}</span>
+    <i
+      style.width="{50.0 * label.tie_length() / @mark.radius}%"
+      style.rotate="{(-@reach.y).atan2(-@reach.x)}rad"
+    ></i>
+    <span style.translate="{-100.0 * label.anchor_share().x}% {-100.0 * label.anchor_share().y}%">
+      {@mark.feature.title}
+    </span>
   </div>
 }
 

@@ -165,13 +165,22 @@ fn encloses(outer: BoundingBox, inner: BoundingBox) -> Bool {
     and inner.y + inner.height <= outer.y + outer.height
 }
 
+fn touch(one: BoundingBox, other: BoundingBox) -> Bool {
+  overlap(
+    BoundingBox {
+      x: one.x - 1.0,
+      y: one.y - 1.0,
+      width: one.width + 2.0,
+      height: one.height + 2.0,
+    },
+    other,
+  )
+}
+
 test "no words or controls cover a picture but its labels, and none of those is cut off or hidden" {
   set_time_limit(240s)
   game = finished_game()
   tab = open_game(game)
-
-  // Otherwise a circle starts large, and closes in.
-  tab.set_reduced_motion(true)
   for picture in game.pictures.filter(it => it.confirmed_count() > 1) {
     tab.click(css(".planner button", showing: picture.title()))
     wait(1s)
@@ -182,6 +191,10 @@ test "no words or controls cover a picture but its labels, and none of those is 
       expect not others.any(other => overlap(other, frame))
       labels = tab.bounding_boxes(css(".circle span"))
       expect labels.all(label => encloses(frame, label)) and are_apart(labels)
+      circles = tab.bounding_boxes(css(".circle"))
+      for at, tie in tab.bounding_boxes(css(".circle i")) {
+        expect touch(tie, labels[at]) and touch(tie, circles[at])
+      }
     }
   }
 }
@@ -193,7 +206,6 @@ fn are_apart(boxes: [BoundingBox]) -> Bool {
 test "the Saffron Galaxy's four labels are inside the picture, and none covers another" {
   set_time_limit(120s)
   tab = open_game(finished_game())
-  tab.set_reduced_motion(true)
   tab.click(css(".planner button", showing: "Saffron Galaxy"))
   wait(1s)
   expect tab.texts(css(".circle span"))
