@@ -17,12 +17,16 @@ html.dark {
   --found: #7fdcb4;
   --font-heading: "Iowan Old Style", "Palatino Linotype", Palatino, Georgia, "Liberation Serif", serif;
   --font-size: 15px;
+  --news-height: 2.3rem;
   font-variant-numeric: tabular-nums;
 }
 
 :root:has(:modal) { overflow: hidden }
 
 h1, h2, h3 { font-family: var(--font-heading); font-weight: 500; letter-spacing: 0 }
+
+/* Whatever is scrolled into view stops below the news. */
+main * { scroll-margin-top: var(--news-height) }
 
 canvas { display: block; width: 100%; height: auto }
 
@@ -33,7 +37,7 @@ canvas { display: block; width: 100%; height: auto }
   overflow: clip;
 }
 
-/* The news goes where it covers no bookings, and on a phone, no controls. */
+/* The Gallery's toast keeps clear of its dialog's buttons. */
 .toasts { --toasts-inset: auto auto 1rem 1rem }
 
 @media (width < 960px) {

@@ -1,6 +1,6 @@
 .page { max-width: 1480px; margin: 0 auto; padding: 0 18px 24px }
 
-header { display: flex; flex-wrap: wrap; gap: 4px 28px; align-items: center; padding: 9px 0 }
+header { display: flex; flex-wrap: wrap; gap: 4px 28px; align-items: center; padding: 5px 0 0 }
 h1 { margin: 0; font-size: 1.5rem; font-style: italic }
 
 .standing { display: flex; gap: 22px; margin: 0 0 0 auto; text-align: end; line-height: 1.2 }
@@ -15,7 +15,7 @@ h1 { margin: 0; font-size: 1.5rem; font-style: italic }
   align-items: start;
 }
 
-.picture { position: sticky; top: min(8px, 100dvh - 800px) }
+.picture { position: sticky; top: calc(var(--news-height) + min(0px, 100dvh - 800px)) }
 
 header :global([role="tablist"]) { margin: 0; border: 0; box-shadow: none }
 main :global([role="tabpanel"]) { margin: 0; padding: 0 }

@@ -13,6 +13,7 @@ import ./views/controls { Controls }
 import ./views/gallery { Gallery }
 import ./views/guide { Guide }
 import ./views/logbook { Logbook }
+import ./views/news { News }
 import ./views/outlook { Outlook }
 import ./views/panorama { Panorama }
 import ./views/planner { Planner }
@@ -88,6 +89,7 @@ view Page() {
         <Icon name={icons.circle_question_mark}/>
       </button>
     </header>
+    <News/>
     <main>
       if archive.is_damaged {
         <p class="alert warning">"Your saved game couldn't be read, so this is a new one."</p>

@@ -1,5 +1,4 @@
 // The game that's being played, what's on show, and the clock that runs a night.
-import widgets/toasts
 import ./archive { play }
 import ./rules/calendar { slot_minutes }
 import ./rules/game { Game, TargetId }
@@ -19,6 +18,11 @@ pub live game = archive.game
 // The target whose picture is on show. Another tab may start a new game that hasn't charted it.
 var chosen: TargetId = 0
 pub live selected: TargetId = if @game.is_charted(@chosen) { @chosen } else { 0 }
+
+pub data NewsItem { key number: Int, night_number: Int, text: Text }
+
+// What this tab has announced about this sky, oldest first.
+pub var news: List<NewsItem> = []
 
 pub var is_running = false
 
@@ -141,5 +145,13 @@ fn watch_slot(milliseconds: F64) {
 }
 
 fn announce(before: Game) {
-  for line in words.news(before, @game) { toasts.show(line, kind: :success) }
+  for text in words.news(before, @game) {
+    @news.push(NewsItem { number: @news.size, night_number: @game.night_number, text })
+  }
+}
+
+task forget_old_news {
+  restart on @game.seed
+
+  @news = []
 }

@@ -23,7 +23,7 @@ pub Event is Json
 pub Entry is Json
 
 pub type Game {
-  seed: u32,
+  pub readonly seed: u32,
   pub readonly night_number: Size = 1,
   pub readonly night: Night,
   // Who has each of tonight's slots, from dusk to dawn.

@@ -1,6 +1,6 @@
 .controls {
   position: sticky;
-  top: 0;
+  top: var(--news-height);
   z-index: 2;
   display: flex;
   flex-wrap: wrap;

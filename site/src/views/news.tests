@@ -1,8 +1,11 @@
+import json
 import test_tabs { BoundingBox, BrowserTab, css, open_tab, role, wait }
 import ../helpers { known_game, open_game }
+import ../rules/game { Game }
 
 with test_tabs
 
+const finds = "Saffron Galaxy: main body, spiral arms, dust lanes, newborn stars confirmed. +$170"
 const tip = "The astronomy club tips you off about Smudge 49."
 
 fn overlap(these: [BoundingBox], those: [BoundingBox]) -> Bool {
@@ -48,4 +51,46 @@ test "in any room and window, news is in sight, and covers and moves nothing" {
     expect not overlap(news, things) and things == quiet.bounding_boxes(css(watched))
     expect not tab.overflows_horizontally(css("html"))
   }
+}
+
+fn after_first_night() -> BrowserTab {
+  tab = open_game(known_game())
+  tab.resize(390, 800)
+
+  // A screen reader speaks only what's added to a log that's already there.
+  expect tab.is_visible("No news tonight") and tab.count(role(:log)) == 1
+  for button in ["Fill the night", "Start observing", "Skip to dawn"] { tab.click(button) }
+  tab
+}
+
+test "the latest news comes first, and the rest can be read until there's a new sky" {
+  set_time_limit(120s)
+  tab = after_first_night()
+  expect tab.texts(css("[role=log] p")) == [tip, finds]
+  tab.press("n")
+  expect tab.is_visible("No news tonight") and tab.count(css("[role=log] p")) == 0
+  tab.click("All news (2)")
+  expect tab.texts(css("dialog li")) == ["{tip} Night 1", "{finds} Night 1"]
+  tab.click("Close")
+  tab.store(:local, "observatory", json.encode(Game(2)))
+  expect tab.is_disabled("All news (0)")
+}
+
+test "news stays in sight down the page, clear of the bar and of a picture that's scrolled back" {
+  set_time_limit(120s)
+  tab = after_first_night()
+  for (width, height) in [(1366, 400), (390, 800)] {
+    tab.resize(width, height)
+    tab.scroll_by(css(".outlook"), 0.0, 3000.0)
+    strip = tab.bounding_box(css(".news"))
+    expect strip.y == 0.0 and not strip.overlaps(tab.bounding_box(css(".controls")))
+    chart = tab.bounding_box(css(".planner"))
+    tab.press_in("All news (2)", "enter")
+    tab.click("Close")
+    expect tab.bounding_box(css(".planner")) == chart
+  }
+
+  tab.press("n")
+  for button in ["Fill the night", "Start observing"] { tab.click(button) }
+  expect tab.bounding_box(css("#picture")).y.is_near(tab.bounding_box(css(".news")).height, 1.0)
 }
