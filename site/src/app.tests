@@ -231,3 +231,19 @@ test "random clicks and reloads break nothing" {
   tab.run_random_steps(60)
   expect saved_game(tab).cash >= 0
 }
+
+fn on_show(tab: BrowserTab) -> Text { tab.texts(css(".stack-panel h2"))[0] }
+
+fn after_greedy_nights(count: Int) -> Game {
+  var game = known_game()
+  for _ in 0..count { play_greedy_night(edit game) }
+  game
+}
+
+test "the page opens on the next booked target, or else on the chart's first row" {
+  set_time_limit(120s)
+  expect on_show(open_game(known_game())) == "Saffron Galaxy"
+  expect on_show(open_game(late_game())) == "Spindle Galaxy"
+  tab = open_game(after_greedy_nights(26))
+  expect on_show(tab) == "Fiddle Galaxy" and tab.is_enabled("Fill the night")
+}
