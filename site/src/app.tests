@@ -247,3 +247,42 @@ test "the page opens on the next booked target, or else on the chart's first row
   tab = open_game(after_greedy_nights(26))
   expect on_show(tab) == "Fiddle Galaxy" and tab.is_enabled("Fill the night")
 }
+
+test "through a year, each night keeps the picture if it has a row, and else shows the first row's" {
+  set_time_limit(480s)
+  tab = open_game(after_greedy_nights(3))
+  tab.click("Show Saffron Galaxy")
+  var changes = 0
+  for night in 0..43 {
+    before = on_show(tab)
+    if night % 2 == 0 {
+      wait(500ms)
+      tab.click("Sleep instead")
+    } else {
+      // Another tab begins this one.
+      var game = saved_game(tab)
+      game.begin_next_night()
+      tab.store(:local, "observatory", json.encode(game))
+    }
+
+    rows = tab.texts(css(".target strong"))
+    expect on_show(tab) == if rows.has(before) { before } else { rows[0] }
+    expect tab.is_enabled("Fill the night")
+    if on_show(tab) != before { changes += 1 }
+  }
+
+  expect changes >= 2
+}
+
+test "a reload passes over the half hours that are gone or free" {
+  set_time_limit(120s)
+  var game = known_game()
+  for (id, slot) in [(1, 0), (5, 2), (6, 3)] { game.book(id, slot) }
+  tab = open_game(game)
+  for title in ["Hare Nebula", "Smudge 40", "Smudge 40", "Smudge 42", "Saffron Galaxy"] {
+    expect on_show(tab) == title
+    game.pass_slot()
+    tab.store(:local, "observatory", json.encode(game))
+    tab.reload()
+  }
+}
