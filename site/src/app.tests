@@ -251,9 +251,9 @@ test "the page opens on the next booked target, or else on the chart's first row
 test "through a year, each night keeps the picture if it has a row, and else shows the first row's" {
   set_time_limit(480s)
   tab = open_game(after_greedy_nights(3))
-  tab.click("Show Saffron Galaxy")
   var changes = 0
   for night in 0..43 {
+    tab.click(css(".planner button", showing: "Saffron Galaxy"))
     before = on_show(tab)
     if night % 2 == 0 {
       wait(500ms)

@@ -25,7 +25,7 @@ pub fn run(key: Key, is_repeat: Bool) {
 }
 
 fn step_selection(step: Int) {
-  rows = planning.listed(observatory.game).filter(id => planning.rises(observatory.game, id))
+  rows = planning.rows(observatory.game)
   if rows.is_empty() { return }
   next = rows.find(observatory.selected).map(at => (at + step).floor_mod(rows.size)) else 0
   observatory.select(rows[next])

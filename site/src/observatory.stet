@@ -16,8 +16,13 @@ const redraws_in_slot = 10.0
 pub live game = archive.game
 
 // The target whose picture is on show. Another tab may start a new game that hasn't charted it.
-var chosen: TargetId = 0
-pub live selected: TargetId = if @game.is_charted(@chosen) { @chosen } else { 0 }
+var chosen: TargetId? = none
+
+pub live selected: TargetId = if @chosen is some(id) and @game.is_charted(id) {
+  id
+} else {
+  planning.opening_target(@game)
+}
 
 pub data NewsItem { key number: Int, night_number: Int, text: Text }
 
@@ -112,6 +117,14 @@ pub fn skip_to_dawn() {
 pub fn begin_next_night() {
   pause()
   play(:begin_next_night)
+}
+
+// A new night keeps the picture if its target has a row, whichever tab began it.
+task show_rising_target {
+  restart on @game.seed, @game.night
+
+  rows = planning.rows(@game)
+  select(if rows.has(@selected) { @selected } else { rows.first() else @selected })
 }
 
 task run_night {

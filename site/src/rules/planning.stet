@@ -144,6 +144,18 @@ pub fn listed(game: Game) -> List<TargetId> {
   ids.sorted_by(id => game.pictures[id].is_complete() and not has_news(game, id))
 }
 
+// The targets that have a row on tonight's chart, from the top.
+pub fn rows(game: Game) -> List<TargetId> { listed(game).filter(id => rises(game, id)) }
+
+// The target of the next booked slot that's still to come, or else of the chart's first row.
+pub fn opening_target(game: Game) -> TargetId {
+  for booking in game.bookings[game.slots_passed..] {
+    if booking is some(id) { return id }
+  }
+
+  rows(game).first() else 0
+}
+
 fn has_news(game: Game, id: TargetId) -> Bool {
   game.logbook.any(entry => {
     entry.id == id and entry.night_number == game.night_number and entry.event is :confirmed(_)

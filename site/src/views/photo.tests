@@ -46,6 +46,7 @@ test "every canvas is developed at the clarity that's shown beside it" {
   target = game.pictures[0].target
   clarity = (F64(game.pictures[0].light) / 300.0).sqrt()
   tab = open_game(game)
+  tab.click(css(".planner button", showing: "Saffron Galaxy"))
   wait(1s)
   figure = tab.texts(css(".figures dd"))[1].to_float() else panic("no clarity is shown")
   expect figure <= clarity < figure + 0.1

@@ -10,7 +10,7 @@ import ./photo { Photo }
 import ./strip { Strip }
 
 pub view Planner(game: Game) {
-  live rising = planning.listed(game).filter(id => planning.rises(game, id))
+  live rising = planning.rows(game)
   live absent = planning.listed(game).filter(id => not planning.rises(game, id))
 
   <section class="planner" aria-label="Tonight's bookings">

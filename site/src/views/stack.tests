@@ -121,6 +121,7 @@ test "the circle for the newborn stars is round the pink clouds where they are" 
   }
 
   tab = open_game(game)
+  tab.click(css(".planner button", showing: "Saffron Galaxy"))
   wait(1s)
   frame = tab.bounding_box(css("#picture"))
   circle = tab.bounding_box(css(".circle", text: "Newborn stars"))
