@@ -269,3 +269,25 @@ test "if dawn comes during a double click on the bar, no night is passed" {
   tab.click("Next clear night")
   expect saved_game(tab).night_number == 1
 }
+
+// Whether the first row's bars and its + are in the window, between the news and the bar.
+fn is_first_row_in_view(tab: BrowserTab) -> Bool {
+  (news, bar) = (tab.bounding_box(css(".news")), tab.bounding_box(css(".controls")))
+  tab.bounding_boxes(css(".axis + .target :is(.strip, button)")).all(part => {
+    part.x >= 0.0
+      and part.x + part.width <= bar.width
+      and part.y >= news.y + news.height
+      and part.y + part.height <= bar.y
+  })
+}
+
+test "on a phone, one press brings the chart into view, and books nothing" {
+  set_time_limit(60s)
+  (width, height) = each((390, 800), (320, 700))
+  tab = open_game(known_game())
+  tab.resize(width, height)
+  expect not is_first_row_in_view(tab)
+  tab.click("Go to the chart")
+  expect is_first_row_in_view(tab) and saved_game(tab) == known_game()
+  expect not tab.overflows_horizontally(css("html")) and do_buttons_fit(tab, width)
+}
