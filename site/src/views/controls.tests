@@ -291,3 +291,23 @@ test "on a phone, one press brings the chart into view, and books nothing" {
   expect is_first_row_in_view(tab) and saved_game(tab) == known_game()
   expect not tab.overflows_horizontally(css("html")) and do_buttons_fit(tab, width)
 }
+
+test "wherever the chart is below the picture, a night that can be booked offers the way to it" {
+  set_time_limit(240s)
+  var partly_booked = known_game()
+  partly_booked.book(0, 3)
+  tab = open_game(each(known_game(), partly_booked, late_game()))
+  for (width, height) in [(320, 568), (559, 800), (560, 800), (740, 360), (959, 700)] {
+    tab.resize(width, height)
+    tab.scroll_by(css("h1"), 0.0, -5000.0)
+    button = tab.bounding_box("Go to the chart")
+    expect button.y >= 0.0 and button.y + button.height <= F64(height)
+    on_bar = tab.bounding_boxes(css(".controls :is(strong, small, button)"))
+    expect on_bar.count(it => it.overlaps(button)) == 1
+    tab.click("Go to the chart")
+    expect is_first_row_in_view(tab) and tab.is_focused(css(".planner"))
+  }
+
+  tab.resize(960, 700)
+  expect not tab.is_visible("Go to the chart")
+}
