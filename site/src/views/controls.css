@@ -25,7 +25,11 @@ small { color: var(--muted-foreground) }
 
 .primary { min-width: 10.4rem }
 
+.to-chart { display: none }
+
 @media (width < 960px) {
+  .to-chart { display: inline-flex; min-height: 28px; font-size: 0.9rem }
+
   .controls {
     position: fixed;
     inset: auto 0 0;
@@ -38,6 +42,8 @@ small { color: var(--muted-foreground) }
 @media (width < 560px) {
   p { flex-basis: 100%; display: flex; flex-wrap: wrap; gap: 0 10px; align-items: baseline }
   strong { font-size: 1.05rem }
+  .to-chart { position: absolute; top: 0; right: 10px; padding-top: 7px }
+  p:has(+ .to-chart) small { flex-basis: 100% }
   .buttons { flex: 1; flex-wrap: nowrap }
 
   /* Where there's no room for them side by side, a button's words go on two lines. */

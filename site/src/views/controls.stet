@@ -26,6 +26,17 @@ pub view Controls(game: Game) {
       <strong>{headline(game, observatory.is_running)}</strong>
       <small>{detail(game, observatory.is_running)}</small>
     </p>
+    if not observatory.is_running and not game.is_dawn() {
+      <BarButton
+        class="link to-chart"
+        on.press={
+          Window.focus("chart")
+          Window.scroll_to("chart")
+        }
+      >
+        "Go to the chart"
+      </BarButton>
+    }
     <div class="buttons">
       if observatory.is_running {
         <BarButton class="ghost" on.press={observatory.skip_to_dawn()}>

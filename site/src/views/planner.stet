@@ -13,7 +13,7 @@ pub view Planner(game: Game) {
   live rising = planning.rows(game)
   live absent = planning.listed(game).filter(id => not planning.rises(game, id))
 
-  <section class="planner" aria-label="Tonight's bookings">
+  <section id="chart" class="planner" tabindex="-1" aria-label="Tonight's bookings">
     <div class="line axis" aria-hidden="true">
       <span class="moon-name">
         "{moon.phase_name(game.night)}, {moon.percent_lit(game.night)}%"
