@@ -286,3 +286,29 @@ test "a reload passes over the half hours that are gone or free" {
     tab.reload()
   }
 }
+
+fn look_through(tab: BrowserTab) {
+  for title in tab.texts(css(".target strong")) {
+    tab.click("Show {title}")
+    wait(1s)
+  }
+
+  tab.click("Gallery")
+  wait(1s)
+}
+
+fn start_over(tab: BrowserTab) {
+  for control in ["Logbook", "Start over with a new sky", "Erase and start over"] {
+    tab.click(control)
+  }
+
+  wait(1s)
+}
+
+test "starting over lets the old sky's pictures go" {
+  set_time_limit(240s)
+  tab = open_game(after_greedy_nights(26))
+  look_through(tab)
+  start_over(tab)
+  expect tab.memory() < 10_000_000
+}
