@@ -312,3 +312,16 @@ test "starting over lets the old sky's pictures go" {
   start_over(tab)
   expect tab.memory() < 10_000_000
 }
+
+test "in any room, a page that another tab gives a new sky holds no more than a fresh one" {
+  set_time_limit(240s)
+  tab = open_game(after_greedy_nights(5))
+  look_through(tab)
+  tab.click(each("Tonight", "Workshop", "Open Saffron Galaxy"))
+  other = open_tab("/")
+  start_over(other)
+  other.close()
+  held = tab.memory()
+  tab.reload()
+  expect held < tab.memory() + 1_500_000
+}
