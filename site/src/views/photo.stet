@@ -4,14 +4,23 @@ import worker
 import ../art/darkroom { Darkroom }
 import ../art/painter { Order }
 import ../art/plate { Mark, Plate }
+import ../observatory
 import ../rules/target { Target }
 
 pub const full_width = 600
 
 var darkroom = Frozen.of(Darkroom())
 
-// Painting is slow, so each plate is kept.
+// Painting is slow, so each plate is kept until there's a new sky.
 var plates = Map<Order, Frozen<Plate>>()
+
+live sky = observatory.game.seed
+
+task forget_old_plates {
+  restart on @sky
+
+  @plates = Map()
+}
 
 fn plate_of(target: Target, width: Int) -> Frozen<Plate>? { @plates.get(Order(target, width)) }
 
@@ -20,12 +29,16 @@ pub fn is_painted(target: Target, width: Int) -> Bool { plate_of(target, width) 
 // Where the features are in a target's large picture. There are none until it has been painted.
 pub fn marks_of(target: Target) -> List<Mark> { plate_of(target, full_width)?.marks else [] }
 
-action prepare(order: Order) {
-  skip if running for order
+// The sky may be replaced while one of its plates is being painted.
+data Job { order: Order, sky: u32 }
 
+action prepare(job: Job) {
+  skip if running for job
+
+  order = job.order
   if @plates.has(order) { return }
   painted = await worker.run(() => painter.paint(order)) else painter.paint(order)
-  @plates[order] = Frozen.of(painted)
+  if job.sky == @sky { @plates[order] = Frozen.of(painted) }
 }
 
 fn show(canvas: HTMLCanvasElement, plate: Plate, clarity: F64) {
@@ -42,10 +55,10 @@ pub view Photo(target: Target, clarity: F64, width: Int, ...canvas) {
   live is_ready = is_painted(target, width)
 
   task develop {
-    restart on @surface is none, @is_ready, Order(target, width), clarity
+    restart on @surface is none, @is_ready, @sky, Order(target, width), clarity
 
     canvas = @surface else return
-    if clarity > 0.0 { prepare(Order(target, width)) }
+    if clarity > 0.0 { prepare(Job { order: Order(target, width), sky: @sky }) }
 
     // With no light, or until the plate is ready, there's only static.
     match plate_of(target, width) {
