@@ -40,3 +40,12 @@ test "the last mirror is compared with the one in use, and is $117 out of reach"
   expect tab.texts(css(".summary strong")) == ["108.0 hours"]
   expect tab.is_disabled("Buy the 70 cm mirror for $3,500") and tab.count(css(".lamp")) == 0
 }
+
+test "before any upgrade, the Workshop says what upgrades are for" {
+  set_time_limit(60s)
+  tab = open_game(known_game())
+  tab.click("Workshop")
+  expect tab.texts(css(".summary")) == [
+    "Upgrades make each hour count for more, so that pictures clear sooner. Every earlier exposure is kept through an upgrade.",
+  ]
+}
