@@ -49,3 +49,21 @@ test "before any upgrade, the Workshop says what upgrades are for" {
     "Upgrades make each hour count for more, so that pictures clear sooner. Every earlier exposure is kept through an upgrade.",
   ]
 }
+
+test "a gain is claimed just when something has been bought, whichever part comes first" {
+  set_time_limit(60s)
+  (part, gain) = each((1, "1.8 hours"), (2, "1.3 hours"), (3, "1.4 hours"))
+  var game = known_game()
+  for id in [0, 1] {
+    observe(edit game, id)
+    game.sell_prints(id)
+    game.begin_next_night()
+  }
+
+  tab = open_game(game)
+  tab.click("Workshop")
+  expect not tab.has_text(css(".summary"), "does the work of")
+  tab.click(css(".parts section:nth-child({part}) button"))
+  expect tab.has_text(css(".summary"), "does the work of {gain}")
+  expect tab.has_text(css(".summary"), "Every earlier exposure is kept")
+}
