@@ -32,9 +32,14 @@ pub view Workshop(game: Game) {
   <div class="workshop">
     <div class="panel"><Panorama game={game} minute={observatory.shown_minute}/></div>
     <p class="summary">
-      "Under a moonless sky, an hour now does the work of "
-      <strong>"{gain(Gear {}, game.gear)} hours"</strong>
-      " with your first telescope. Every earlier exposure is kept through an upgrade."
+      if game.gear == (Gear {}) {
+        "Upgrades make each hour count for more, so that pictures clear sooner."
+      } else {
+        "Under a moonless sky, an hour now does the work of "
+        <strong>"{gain(Gear {}, game.gear)} hours"</strong>
+        " with your first telescope."
+      }
+      " Every earlier exposure is kept through an upgrade."
     </p>
     <div class="parts">
       for part in Part.all {

@@ -54,7 +54,7 @@ test "a gain is claimed just when something has been bought, whichever part come
   set_time_limit(60s)
   (part, gain) = each((1, "1.8 hours"), (2, "1.3 hours"), (3, "1.4 hours"))
   var game = known_game()
-  for id in [0, 1] {
+  for id in [0, 1, 0, 1] {
     observe(edit game, id)
     game.sell_prints(id)
     game.begin_next_night()
