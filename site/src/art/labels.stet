@@ -40,26 +40,46 @@ pub fn arrange(marks: [Mark]) -> List<Label> {
   best.labels
 }
 
-// Each label takes the best place on the lines that are still free.
 fn place_in_order(marks: [Mark]) -> Layout {
   claim result.labels.size == marks.size and have_own_lines(result.labels)
 
   var labels = List<Label>(), cost = 0.0
   for mark in marks {
-    var choices = List<Label>()
-    for line in 0..line_count {
-      if labels.any(label => label.line == line) { continue }
-      for step in 0..=steps {
-        choices.push(Label { mark, line, across: F64(step) / F64(steps) })
-      }
-    }
-
-    best = choices.min_by(it => it.cost(marks, labels)) else panic("every line has a label")
-    cost += best.cost(marks, labels)
-    labels.push(best)
+    (label, its_cost) = best_place(mark, marks, labels)
+    labels.push(label)
+    cost += its_cost
   }
 
   Layout { labels, cost }
+}
+
+// The best place on the lines that are still free, and its cost.
+fn best_place(mark: Mark, marks: [Mark], placed: [Label]) -> (Label, F64) {
+  claim is_free(result.0.line, placed)
+
+  var best: (Label, F64)? = none
+  for line in 0..line_count {
+    invariant if best is some((label, _)) { is_free(label.line, placed) }
+
+    if placed.any(label => label.line == line) { continue }
+    for step in 0..=steps {
+      invariant if best is some((label, _)) { is_free(label.line, placed) }
+
+      choice = Label { mark, line, across: F64(step) / F64(steps) }
+
+      // Looking for faults is slow, and most places have lost already.
+      if best is some((_, lowest)) and choice.awkwardness() >= lowest { continue }
+      cost = choice.awkwardness() + 10.0 * F64(choice.fault_count(marks, placed))
+      if best is some((_, lowest)) and cost >= lowest { continue }
+      best = (choice, cost)
+    }
+  }
+
+  best else panic("every line has a label")
+}
+
+spec fn is_free(line: Int, placed: [Label]) -> Bool {
+  0 <= line < line_count and every label in placed { label.line != line }
 }
 
 fn Label.size(self) -> Point {
@@ -82,11 +102,14 @@ pub fn Label.anchor_share(self) -> Point { (@anchor() - @top_left()).over(@size(
 pub fn Label.tie_length(self) -> F64 { (@anchor() - @mark.at).length() - @mark.radius }
 
 // A label should be close to its circle, squarely beside it, and away from the middle.
-fn Label.cost(self, marks: [Mark], placed: [Label]) -> F64 {
-  faults = marks.count(mark => @hides(mark))
-    + placed.count(other => @hides_tie_of(other) or other.hides_tie_of(self))
+fn Label.awkwardness(self) -> F64 {
   middle = @top_left() + @size() * 0.5
-  10.0 * F64(faults) + @tie_length() + 0.2 * (middle - @mark.at).length() - 0.15 * middle.length()
+  @tie_length() + 0.2 * (middle - @mark.at).length() - 0.15 * middle.length()
+}
+
+fn Label.fault_count(self, marks: [Mark], placed: [Label]) -> Int {
+  marks.count(mark => @hides(mark))
+    + placed.count(other => @hides_tie_of(other) or other.hides_tie_of(self))
 }
 
 // A label may lie in a larger circle that has its own inside, as a shell has a white dwarf.
