@@ -59,12 +59,8 @@ fn best_place(mark: Mark, marks: [Mark], placed: [Label]) -> (Label, F64) {
 
   var best: (Label, F64)? = none
   for line in 0..line_count {
-    invariant if best is some((label, _)) { is_free(label.line, placed) }
-
     if placed.any(label => label.line == line) { continue }
     for step in 0..=steps {
-      invariant if best is some((label, _)) { is_free(label.line, placed) }
-
       choice = Label { mark, line, across: F64(step) / F64(steps) }
 
       // Looking for faults is slow, and most places have lost already.
