@@ -12,7 +12,7 @@ import ./target { Feature }
 const first_night = Night { day: 250 }
 
 // This is about twice what the best gear can collect. It's here to refuse a damaged save.
-const most_light_in_minute = 330_000
+const most_light_in_minute = 670_000
 
 // A target is known by its position among the pictures, which never changes.
 pub type TargetId = Size

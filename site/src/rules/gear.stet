@@ -15,6 +15,7 @@ pub table Model | part: Part | rank: Int | rating: Int | price: Int | title: Str
   mirror_30     | :mirror    | 2         | 30          | 700        | "30 cm mirror"
   mirror_45     | :mirror    | 3         | 45          | 1_800      | "45 cm mirror"
   mirror_70     | :mirror    | 4         | 70          | 3_500      | "70 cm mirror"
+  mirror_100    | :mirror    | 5         | 100         | 5_000      | "100 cm mirror"
   uncooled      | :camera    | 0         | 60          | 0          | "Secondhand camera"
   fan_cooled    | :camera    | 1         | 30          | 120        | "Fan-cooled camera"
   peltier       | :camera    | 2         | 12          | 800        | "Peltier camera"

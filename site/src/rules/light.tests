@@ -20,7 +20,7 @@ test "each upgrade gathers light faster by its area or its noise, up to the best
   // These are the mirror's width squared, and the camera's noise plus the site's.
   ratings = [
     (225, 90), (400, 90), (400, 55), (900, 55), (900, 37),
-    (900, 18), (2_025, 18), (2_025, 10), (4_900, 10),
+    (900, 18), (2_025, 18), (2_025, 10), (4_900, 10), (10_000, 10),
   ]
   expect lights == ratings.map(((area, noise)) => area * 99 * 100 / noise)
 }

@@ -39,7 +39,7 @@ test "a save is refused if its gear wasn't paid for, or its spending bought noth
   expect forged([(money, `"cash":19753,"spent":-9000`)]) is none
   expect forged([(money, `"cash":3382,"spent":7371`)]) is none
 
-  // The last mirror costs 3,500, which is more than there is.
+  // The next mirror costs 3,500, which is more than there is.
   expect forged([(mirror, `"mirror":"mirror_70"`), (money, `"cash":-117,"spent":10870`)]) is none
 
   // The player might not have bought the 45 cm mirror, which costs 1,800.

@@ -1,5 +1,6 @@
 import test_tabs { css }
 import ../helpers { known_game, observe, open_game, saved_game }
+import ../rules/game { Game, TargetId }
 import ../rules/saves { late_game }
 
 with test_tabs
@@ -30,7 +31,7 @@ test "a double click buys one mirror, and the picture keeps its exposures" {
   expect saved_game(tab).pictures == game.pictures
 }
 
-test "the last mirror is compared with the one in use, and is $117 out of reach" {
+test "the next mirror is compared with the one in use, and is $117 out of reach" {
   set_time_limit(60s)
   tab = open_game(late_game())
   tab.click("Workshop")
@@ -66,4 +67,47 @@ test "a gain is claimed just when something has been bought, whichever part come
   tab.click(css(".parts section:nth-child({part}) button"))
   expect tab.has_text(css(".summary"), "does the work of {gain}")
   expect tab.has_text(css(".summary"), "Every earlier exposure is kept")
+}
+
+// A game with the 70 cm mirror, the best camera and the best site, which has sold just those prints
+// that bring its savings to some amount.
+fn with_savings(amount: Int) -> Game {
+  var game = late_game()
+  for id in 0..game.pictures.size { game.sell_prints(id) }
+  for _ in 0..90 {
+    observe(edit game, game.night_number % 18)
+    game.buy(:mirror_70)
+    game.begin_next_night()
+  }
+
+  var sales = Map<Int, List<TargetId>>()
+  sales[game.cash] = []
+  for id, picture in game.pictures {
+    for total, ids in copy sales { sales[total + picture.offer()] = ids + [id] }
+  }
+
+  for id in sales.get(amount) else panic("no prints add up to that") { game.sell_prints(id) }
+  game
+}
+
+const largest_mirror = "Buy the 100 cm mirror for $5,000"
+
+test "the 100 cm mirror is refused with $4,999" {
+  set_time_limit(60s)
+  var game = with_savings(4_999)
+  game.buy(:mirror_100)
+  tab = open_game(game)
+  tab.click("Workshop")
+  expect tab.texts(css(".fitted strong")) == ["70 cm mirror", "Cryogenic camera", "Dark hilltop"]
+  expect tab.texts(css(".cash")) == ["$4,999"] and tab.is_disabled(largest_mirror)
+}
+
+test "the 100 cm mirror is bought with $5,000, and leaves every picture as it was" {
+  set_time_limit(60s)
+  game = with_savings(5_000)
+  tab = open_game(game)
+  tab.click("Workshop")
+  tab.click(largest_mirror)
+  expect tab.texts(css(".cash")) == ["$0"] and tab.texts(css(".summary strong")) == ["533.3 hours"]
+  expect tab.count(css(".parts button")) == 0 and saved_game(tab).pictures == game.pictures
 }
