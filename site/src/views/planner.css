@@ -59,5 +59,7 @@
   .line > :global(:nth-child(2)) { grid-area: 2 / 1 / auto / -1 }
   .moon-name { text-align: start }
   .hours { padding-top: 18px }
-  .hours span:first-child time { translate: none }
+
+  /* A time at dusk is centered as far as the margin allows, which keeps it clear of the next. */
+  .hours span:first-child time { translate: -9px 0 }
 }

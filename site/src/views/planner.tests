@@ -189,3 +189,23 @@ test "with better gear, a bar is still a share of the best that the gear can do"
   last = tab.bounding_box(css(".target.selected .strip span:last-child i"))
   expect (last.height / full).is_near(0.85, 0.015)
 }
+
+test "the chart's times stand apart and stay on it, however long the night or narrow the window" {
+  set_time_limit(240s)
+  tab = open_game(known_game())
+  var game = known_game()
+  for hours in [9, 10, 11, 12, 8, 7, 5, 6] {
+    while game.night.dark_minutes() != hours * 60 { game.begin_next_night() }
+    tab.store(:local, "observatory", json.encode(game))
+
+    // From 560 and 980, the times have to share their line with the names and the buttons.
+    for width in [320, 360, 560, 570, 990, 1366] {
+      tab.resize(width, 800)
+      (chart, times) = (tab.bounding_box(css(".planner")), tab.bounding_boxes(css(".hours time")))
+      expect times.all(it => chart.x <= it.x and it.x + it.width <= chart.x + chart.width)
+      for at in 1..times.size {
+        expect times[at].x - times[at - 1].x - times[at - 1].width >= 5.0
+      }
+    }
+  }
+}
