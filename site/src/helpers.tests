@@ -18,6 +18,10 @@ pub fn saved_game(tab: BrowserTab) -> Game {
   json.try_decode<Game>(tab.stored(:local, "observatory") else "") else panic("no game is saved")
 }
 
+pub fn sleep_until(edit game: Game, night_number: Int) {
+  while game.night_number < night_number { game.begin_next_night() }
+}
+
 // Gives a target some of tonight's slots, and lets the night run to dawn.
 pub fn observe(edit game: Game, id: TargetId, from: Int = 0, to: Int = 24) {
   for slot in from..to { game.book(id, slot) }

@@ -7,6 +7,7 @@ import ./catalog
 import ./gear { Gear, Model, Part }
 import ./light
 import ./picture { Picture }
+import ./supernova { Supernova, nights_apart }
 import ./target { Feature }
 
 const first_night = Night { day: 250 }
@@ -34,6 +35,8 @@ pub type Game {
   pub readonly cash: Int = 0,
   spent: Int = 0,
   pub readonly logbook: List<Entry> = [],
+  // Every one so far, oldest first.
+  pub readonly supernovae: List<Supernova> = [],
 }
   // Booked minutes never exceed the night.
   claim @bookings.size == @night.slot_count() and @slots_passed <= @bookings.size
@@ -68,6 +71,16 @@ pub type Game {
   claim every entry in @logbook { 1 <= entry.night_number <= @night_number }
   claim every at in 1..@logbook.size { @logbook[at - 1].night_number <= @logbook[at].night_number }
   claim every method { is_continued((old self).logbook, @logbook, @night_number) }
+  // Each supernova began on a night that was due one, and only the last can still be shining.
+  claim every star in @supernovae {
+    star.host < @pictures.size
+      and star.first_night % 4 == 0
+      and 4 <= star.first_night <= @night_number
+  }
+  claim every at in 0..@supernovae.size - 1 {
+    @supernovae[at].first_night < @supernovae[at + 1].first_night
+      and @supernovae[at].first_night + 4 <= @night_number
+  }
   // Nothing, whether an upgrade or anything else, takes an exposure away.
   claim every method { keeps_exposures((old self).pictures, @pictures) }
   // Light comes only from a slot going by, and no slot comes round again.
@@ -127,7 +140,7 @@ pub fn Game.new(seed: u32) -> Game {
   // Every target begins as static.
   claim result.pictures.all(picture => picture.light == 0 and picture.minutes == 0)
   claim result.cash == 0 and result.gear == Gear {} and result.logbook.is_empty()
-  claim result.night_number == 1 and result.is_fresh_night()
+  claim result.night_number == 1 and result.is_fresh_night() and result.supernovae.is_empty()
 
   pictures = catalog.targets(seed).map(target => Picture(target))
   if pictures.is_empty() { panic("the catalog has no targets") }
@@ -373,8 +386,59 @@ pub fn Game.begin_next_night(edit self) {
   claim @is_fresh_night()
   claim identical(@pictures, old @pictures) and @cash == old @cash and @logbook == old @logbook
 
+  // There's a new supernova just if it's a fourth night, and some target can host one.
+  spec count = (old self).supernovae.size
+  claim @supernovae.size == count + if @is_due_supernova() { 1 } else { 0 }
+  claim identical(@supernovae[..count], old @supernovae[..])
+
   @night = @clear_night_after(@night)
   @night_number += 1
   @bookings = List.filled(@night.slot_count(), none)
   @slots_passed = 0
+  if @night_number % nights_apart == 0 and @next_host() is some(host) {
+    @supernovae.push(Supernova(host, @pictures[host].target, @gear, @night_number, @three_nights()))
+  }
+}
+
+spec fn Game.is_due_supernova(self) -> Bool {
+  @night_number % 4 == 0 and any id in 0..@pictures.size { @can_host(id) }
+}
+
+// Tonight, and the next two clear nights.
+pub fn Game.three_nights(self) -> [Night; 3] {
+  second = @clear_night_after(@night)
+  [@night, second, @clear_night_after(second)]
+}
+
+// Only a forged save could have identified a target that's off the chart, and so can't be booked.
+fn Game.can_host(self, id: TargetId) -> Bool {
+  @is_charted(id) and supernova.can_host(@pictures[id], @three_nights())
+}
+
+fn Game.times_hosted(self, id: TargetId) -> Int { @supernovae.count(star => star.host == id) }
+
+fn Game.next_host(self) -> TargetId? {
+  // Of those that can host one, it has hosted fewest, and then is the first in the Gallery.
+  claim (result is none) == every id in 0..@pictures.size { not @can_host(id) }
+  claim if result is some(host) {
+    @can_host(host) and every id in 0..@pictures.size {
+      if @can_host(id) { (@times_hosted(host), host) <= (@times_hosted(id), id) }
+    }
+  }
+
+  var best: TargetId? = none
+  for id in 0..@pictures.size {
+    if best is some(host) and @times_hosted(host) <= @times_hosted(id) { continue }
+    if @can_host(id) { best = id }
+  }
+
+  best
+}
+
+// The supernova that's shining tonight.
+pub fn Game.shining(self) -> read Supernova? {
+  claim (result is none) == every star in @supernovae { not star.shines_on(@night_number) }
+
+  star = try @supernovae.last()
+  if star.shines_on(@night_number) { star } else { none }
 }

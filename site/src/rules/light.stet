@@ -27,6 +27,16 @@ pub fn in_slot(place: Place, glow: Glow, gear: Gear, night: Night, slot: Int) ->
   collected(gear, clearness(direction), if glow == :gas { glare / 4 } else { glare })
 }
 
+// What every slot of a night would give, beginning with the one at `from`.
+pub fn until_dawn(place: Place, glow: Glow, gear: Gear, night: Night, from: Size) -> Size {
+  claim result
+    == range_list(from, night.slot_count()).sum(slot => in_slot(place, glow, gear, night, slot))
+
+  var total: Size = 0
+  for slot in from..night.slot_count() { total += in_slot(place, glow, gear, night, slot) }
+  total
+}
+
 // What the gear collects from straight overhead, when there's no moon.
 pub fn at_best(gear: Gear) -> Size { collected(gear, 100, 0) }
 

@@ -24,7 +24,7 @@ pub fn forged(changes: [(Str, Str)]) -> Game? {
 
 test "a game that the first version saved is read whole, and plays on" {
   var game = late_game()
-  expect json.encode(game) == old_save()
+  expect json.encode(game).replace(`,"supernovae":[]`, "") == old_save()
   expect (game.night_number, game.cash, game.discovery_count()) == (25, 3_383, 57)
   while not game.is_dawn() { game.pass_slot() }
   expect json.try_decode<Game>(json.encode(game)) == game

@@ -53,3 +53,14 @@ pub fn Place.is_up_throughout(self, night: Night, slot: Int) -> Bool {
 
   true
 }
+
+pub fn Place.slots_up(self, night: Night) -> Int {
+  claim result == range_list(0, night.slot_count()).count(slot => @is_up_throughout(night, slot))
+
+  var count = 0
+  for slot in 0..night.slot_count() {
+    if @is_up_throughout(night, slot) { count += 1 }
+  }
+
+  count
+}

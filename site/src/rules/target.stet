@@ -9,19 +9,20 @@ pub const confidence = 5
 // At this many, there's enough of a hint to say what it might be.
 pub const hint_confidence = 2
 
-// `appeal` is how well its prints sell, as a percentage.
-pub table Kind  | title: Str             | glow: Glow | appeal: Int {
-  spiral        | "Spiral galaxy"        | :starlight | 120
-  barred_spiral | "Barred spiral galaxy" | :starlight | 120
-  edge_on       | "Edge-on galaxy"       | :starlight | 90
-  elliptical    | "Elliptical galaxy"    | :starlight | 50
-  collision     | "Colliding galaxies"   | :starlight | 140
-  ring_galaxy   | "Ring galaxy"          | :starlight | 160
-  cluster       | "Cluster of galaxies"  | :starlight | 100
-  star_knot     | "Chance knot of stars" | :starlight | 10
-  nursery       | "Emission nebula"      | :gas       | 130
-  planetary     | "Planetary nebula"     | :gas       | 100
-  remnant       | "Supernova remnant"    | :gas       | 130
+// `is_galaxy` covers a pair or a cluster of them. `appeal` is how well its prints sell, as a
+// percentage.
+pub table Kind  | title: Str             | glow: Glow | is_galaxy: Bool | appeal: Int {
+  spiral        | "Spiral galaxy"        | :starlight | true            | 120
+  barred_spiral | "Barred spiral galaxy" | :starlight | true            | 120
+  edge_on       | "Edge-on galaxy"       | :starlight | true            | 90
+  elliptical    | "Elliptical galaxy"    | :starlight | true            | 50
+  collision     | "Colliding galaxies"   | :starlight | true            | 140
+  ring_galaxy   | "Ring galaxy"          | :starlight | true            | 160
+  cluster       | "Cluster of galaxies"  | :starlight | true            | 100
+  star_knot     | "Chance knot of stars" | :starlight | false           | 10
+  nursery       | "Emission nebula"      | :gas       | false           | 130
+  planetary     | "Planetary nebula"     | :gas       | false           | 100
+  remnant       | "Supernova remnant"    | :gas       | false           | 130
 }
 
 pub Kind is Json
