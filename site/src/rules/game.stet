@@ -7,7 +7,7 @@ import ./catalog
 import ./gear { Gear, Model, Part }
 import ./light
 import ./picture { Picture }
-import ./supernova { Supernova, nights_apart }
+import ./supernova { Exposure, Supernova, nights_apart }
 import ./target { Feature }
 
 const first_night = Night { day: 250 }
@@ -81,6 +81,23 @@ pub type Game {
     @supernovae[at].first_night < @supernovae[at + 1].first_night
       and @supernovae[at].first_night + 4 <= @night_number
   }
+  // It holds no more than the nights that have come could give.
+  claim every star in @supernovae {
+    every age, exposure in star.exposures {
+      exposure.light <= exposure.minutes * most_light_in_minute
+        and exposure.minutes
+          <= if star.first_night + age < @night_number {
+            12 * 60
+          } else if star.first_night + age == @night_number {
+            30 * @slots_passed
+          } else {
+            0
+          }
+    }
+  }
+  // A supernova counts just what its host collects while it shines, and its goal never changes.
+  claim every method { counts_fairly(old self, self) }
+  claim every method except [begin_next_night] { @supernovae.size == old @supernovae.size }
   // Nothing, whether an upgrade or anything else, takes an exposure away.
   claim every method { keeps_exposures((old self).pictures, @pictures) }
   // Light comes only from a slot going by, and no slot comes round again.
@@ -103,6 +120,29 @@ spec fn keeps_exposures(before: [Picture], after: [Picture]) -> Bool {
     identical(after[id].target, before[id].target)
       and after[id].light >= before[id].light
       and after[id].minutes >= before[id].minutes
+  }
+}
+
+// On each of its nights, a supernova gains what its host does, if that's the night that's going on.
+// A new one has nothing.
+spec fn counts_fairly(before: Game, after: Game) -> Bool {
+  after.supernovae.size >= before.supernovae.size and every number, star in after.supernovae {
+    if number < before.supernovae.size {
+      was = before.supernovae[number]
+      (host, host_was) = (after.pictures[star.host], before.pictures[star.host])
+      (star.host, star.first_night, star.goal) == (was.host, was.first_night, was.goal)
+        and every age in 0..3 {
+          (now, then) = (star.exposures[age], was.exposures[age])
+          if star.first_night + age == before.night_number {
+            now.light - then.light == host.light - host_was.light
+              and now.minutes - then.minutes == host.minutes - host_was.minutes
+          } else {
+            now == then
+          }
+        }
+    } else {
+      star.first_night == after.night_number and every it in star.exposures { it == Exposure {} }
+    }
   }
 }
 
@@ -273,6 +313,7 @@ pub fn Game.pass_slot(edit self) {
   slot = @slots_passed
   if @bookings[slot] is some(id) {
     gained = @forecast(id, slot)
+    is_host = @is_host(id)
     confirmed = @pictures[id].expose(gained)
     target = @pictures[id].target
     @cash += confirmed.sum(feature => target.bounty(feature))
@@ -291,6 +332,9 @@ pub fn Game.pass_slot(edit self) {
 
     prove every other in 0..@pictures.size { sales_logged(lines, other) == 0 }
     @logbook += lines
+    if is_host {
+      @supernovae[@supernovae.size - 1].expose(night_number, gained)
+    }
   }
 
   @slots_passed = slot + 1
@@ -442,3 +486,5 @@ pub fn Game.shining(self) -> read Supernova? {
   star = try @supernovae.last()
   if star.shines_on(@night_number) { star } else { none }
 }
+
+pub fn Game.is_host(self, id: TargetId) -> Bool { @shining()?.host == id }

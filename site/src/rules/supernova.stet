@@ -1,10 +1,10 @@
 // A star that explodes in another galaxy, and shines for three clear nights.
 import json { Json }
-import ./calendar { Night }
+import ./calendar { Night, slot_minutes }
 import ./gear { Gear }
 import ./light
 import ./picture { Picture }
-import ./target { Target }
+import ./target { Target, confidence }
 
 // One is due on each night whose number is a multiple of this.
 pub const nights_apart = 4
@@ -14,6 +14,10 @@ pub const shining_nights = 3
 // A host is up for at least this many slots on each of those nights.
 const fewest_slots_up = 6
 
+// What the host collected on one of those nights.
+pub data Exposure { light: Size = 0, minutes: Size = 0 }
+pub Exposure is Json
+
 pub type Supernova {
   // The host's position among the pictures.
   pub readonly host: Size,
@@ -21,6 +25,7 @@ pub type Supernova {
   pub readonly first_night: Size,
   // The counted light at which it reaches 5 sigma, in twelfths.
   pub readonly goal: Size,
+  pub readonly exposures: [Exposure; 3] = [Exposure {}; 3],
 }
   claim @goal > 0
 
@@ -50,7 +55,7 @@ pub fn Supernova.new(
 ) -> Supernova {
   require target.place.slots_up(nights[0]) > 0
 
-  // It's a third of the first night's light, half the second's and a quarter of the third's.
+  // A third of what these would count for is 4, 2 and 1 twelfths of them.
   whole = nights.map(night => light.until_dawn(target.place, target.kind.glow, gear, night, 0))
   Supernova { host, first_night, goal: 4 * whole[0] + 2 * whole[1] + whole[2] }
 }
@@ -62,4 +67,39 @@ pub fn Supernova.shines_on(self, night_number: Int) -> Bool {
 // It counts the night that's asked about.
 pub fn Supernova.nights_left(self, night_number: Int) -> Int {
   @first_night + shining_nights - night_number
+}
+
+// How much the light of each of its nights counts for, in twelfths. Those leave nothing to round.
+const weights = [12, 6, 3]
+
+fn Supernova.counted_light(self) -> Int {
+  weights[0] * @exposures[0].light
+    + weights[1] * @exposures[1].light
+    + weights[2] * @exposures[2].light
+}
+
+// The figure that the player is shown, which is rounded down.
+pub fn Supernova.sigma_tenths(self) -> Int {
+  // It goes as the square root of the first night's light, half the second's and a quarter of the
+  // third's.
+  spec twelfths = 12 * @exposures[0].light + 6 * @exposures[1].light + 3 * @exposures[2].light
+  claim result >= 0 and result * result * @goal <= 50 * 50 * twelfths
+  claim (result + 1) * (result + 1) * @goal > 50 * 50 * twelfths
+
+  (100 * confidence * confidence * @counted_light() / @goal).isqrt()
+}
+
+pub fn Supernova.is_caught(self) -> Bool {
+  claim result == (@sigma_tenths() >= 50)
+
+  @counted_light() >= @goal
+}
+
+// Counts a slot's exposure of its host.
+pub fn Supernova.expose(edit self, night_number: Int, gained: Size) {
+  require @shines_on(night_number)
+
+  edit exposure = @exposures[night_number - @first_night]
+  exposure.light += gained
+  exposure.minutes += slot_minutes
 }

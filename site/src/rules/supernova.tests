@@ -1,5 +1,6 @@
-import ../helpers { observe, sleep_until }
+import ../helpers { chase, observe, sleep_until }
 import ./game { Game }
+import ./planning
 import ./player { play_greedy_night }
 import ./saves { forged, late_game }
 
@@ -76,4 +77,60 @@ test "stars go on exploding after the survey is complete" {
   before = game.supernovae.size
   sleep_until(edit game, game.night_number + 12)
   expect game.supernovae.size == before + 3
+}
+
+fn latest(game: Game) -> Supernova { game.supernovae.last() else panic("there's no supernova") }
+
+test "the second night's light counts for half, the third's for a quarter, and then none does" {
+  var game = Game(1), sigmas = List<Int>()
+  for (night, hours) in [(4, 3), (5, 1), (6, 1)] {
+    sleep_until(edit game, night)
+    chase(edit game, hours)
+    sigmas.push(latest(game).sigma_tenths())
+  }
+
+  expect sigmas == [41, 44, 45]
+  faded = latest(game)
+  sleep_until(edit game, 7)
+  observe(edit game, 0)
+  expect latest(game) == faded
+}
+
+test "neither the host's earlier light nor another target's counts" {
+  var game = Game(1)
+  observe(edit game, 0)
+  sleep_until(edit game, 4)
+  observe(edit game, 1)
+  expect game.pictures[0].clarity_tenths() == 292 and latest(game).sigma_tenths() == 0
+}
+
+test "the goal is set by the gear at dusk, so only a later upgrade helps" {
+  var early = Game(1)
+  observe(edit early, 0)
+  var late = copy early, without = copy early
+  early.buy(:mirror_20)
+  sleep_until(edit early, 4)
+  sleep_until(edit late, 4)
+  sleep_until(edit without, 4)
+  late.buy(:mirror_20)
+  chase(edit early, 3)
+  chase(edit late, 3)
+  chase(edit without, 3)
+  expect [early, late, without].map(game => latest(game).sigma_tenths()) == [41, 55, 41]
+}
+
+// The whole of its three nights is three times its goal, and 5 times the root of 3 is 8.66.
+test "in any sky and year, every supernova can be caught with the gear that it found" (
+  seed: u32,
+  skipped: u8,
+) {
+  var game = Game(seed)
+  for _ in 0..skipped % 4 * 4 { play_greedy_night(edit game) }
+  sleep_until(edit game, game.night_number + 3 + Int(skipped) / 4 * 4)
+  for _ in 0..3 {
+    chase(edit game, 12)
+    game.begin_next_night()
+  }
+
+  expect latest(game).is_caught() and latest(game).sigma_tenths() == 86
 }
