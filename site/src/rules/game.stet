@@ -7,7 +7,7 @@ import ./catalog
 import ./gear { Gear, Model, Part }
 import ./light
 import ./picture { Picture }
-import ./supernova { Exposure, Supernova, nights_apart }
+import ./supernova { Exposure, Prize, Supernova, nights_apart }
 import ./target { Feature }
 
 const first_night = Night { day: 250 }
@@ -18,7 +18,8 @@ const most_light_in_minute = 670_000
 // A target is known by its position among the pictures, which never changes.
 pub type TargetId = Size
 
-pub type Event = confirmed(Feature) | sold_prints
+// A supernova is known by its number, which is its position among them.
+pub type Event = confirmed(Feature) | sold_prints | supernova(number: Size, prize: Prize)
 pub data Entry { night_number: Int, id: TargetId, event: Event, pay: Int }
 pub Event is Json
 pub Entry is Json
@@ -47,8 +48,13 @@ pub type Game {
   claim @pictures.sum(picture => picture.minutes)
     <= 12 * 60 * (@night_number - 1) + 30 * @slots_passed
   claim every picture in @pictures { picture.light <= picture.minutes * most_light_in_minute }
-  // Every dollar came from one bounty for a confirmed feature, or one sale of an edition.
-  claim @cash >= 0 and @cash + @spent == @pictures.sum(picture => picture.earnings())
+  // Every dollar came from one bounty for a confirmed feature, one sale of an edition, or one of a
+  // supernova's prizes.
+  claim @cash >= 0
+    and @cash + @spent
+      == @pictures.sum(picture => picture.earnings()) + @supernovae.sum(star => star.earnings())
+  // The logbook adds up to every dollar that's been saved or spent.
+  claim @logbook.sum(entry => entry.pay) == @cash + @spent
   // What's been spent is the price of the gear, with no model skipped or paid for twice.
   claim @spent == @gear.cost()
   // No id is out of range.
@@ -56,7 +62,7 @@ pub type Game {
   claim every booking in @bookings { (booking else 0) < @pictures.size }
   claim every entry in @logbook { entry.id < @pictures.size }
   // The logbook has one line for each confirmed feature, at its bounty, and none for any other.
-  claim every entry in @logbook { is_earned(entry, @pictures[entry.id]) }
+  claim every entry in @logbook { is_earned(entry, @pictures[entry.id], @supernovae) }
   // allow(slow-guard): a sky has 18 pictures, and a logbook ends at about 160 lines.
   claim every id, picture in @pictures {
     every feature in picture.target.features {
@@ -66,6 +72,13 @@ pub type Game {
   // Its sales of each picture add up to one price for each edition that's been sold.
   // allow(slow-guard): as above.
   claim every id, picture in @pictures { sales_logged(@logbook, id) == picture.print_sales() }
+  // It has one line for each prize that a supernova has won, and none for any other.
+  // allow(slow-guard): there's one supernova in four nights, and it has two lines at most.
+  claim every number, star in @supernovae {
+    every prize: Prize {
+      times_won(@logbook, number, prize) == if star.has_won(prize) { 1 } else { 0 }
+    }
+  }
   // It runs in order of the nights that have been, and no line is ever changed or taken out.
   claim @night_number >= 1
   claim every entry in @logbook { 1 <= entry.night_number <= @night_number }
@@ -74,6 +87,7 @@ pub type Game {
   // Each supernova began on a night that was due one, and only the last can still be shining.
   claim every star in @supernovae {
     star.host < @pictures.size
+      and star.rarity == @pictures[star.host].target.rarity
       and star.first_night % 4 == 0
       and 4 <= star.first_night <= @night_number
   }
@@ -154,16 +168,24 @@ spec fn Game.books_fairly_since(self, before: Game) -> Bool {
   }
 }
 
-spec fn is_earned(entry: Entry, picture: Picture) -> Bool {
+spec fn is_earned(entry: Entry, picture: Picture, supernovae: [Supernova]) -> Bool {
   match entry.event {
     :confirmed(feature) =>
       picture.target.features.has(feature) and entry.pay == picture.target.bounty(feature)
     :sold_prints => entry.pay > 0
+    :supernova(number, prize) => number < supernovae.size
+      and entry.id == supernovae[number].host
+      and entry.pay == supernovae[number].bounty(prize)
+      and 0 <= entry.night_number - supernovae[number].first_night < 3
   }
 }
 
 spec fn times_paid(logbook: [Entry], id: Int, feature: Feature) -> Int {
   logbook.count(entry => entry.id == id and entry.event == :confirmed(feature))
+}
+
+spec fn times_won(logbook: [Entry], number: Size, prize: Prize) -> Int {
+  logbook.count(entry => entry.event == :supernova(number, prize))
 }
 
 spec fn sales_logged(logbook: [Entry], id: Int) -> Int {
@@ -333,7 +355,13 @@ pub fn Game.pass_slot(edit self) {
     prove every other in 0..@pictures.size { sales_logged(lines, other) == 0 }
     @logbook += lines
     if is_host {
-      @supernovae[@supernovae.size - 1].expose(night_number, gained)
+      number = @supernovae.size - 1
+      prizes = @supernovae[number].expose(night_number, gained)
+      star = @supernovae[number]
+      @cash += prizes.sum(prize => star.bounty(prize))
+      @logbook += prizes.map(prize => {
+        Entry { night_number, id, event: :supernova(number, prize), pay: star.bounty(prize) }
+      })
     }
   }
 

@@ -1,5 +1,6 @@
 // What a saved game has to hold, if it's to be read.
 import json
+import ../helpers { chase, sleep_until }
 import ./game { Game }
 import ./player { play_greedy_night }
 
@@ -148,4 +149,51 @@ test "a game that's really played is never refused, on any night up to its end a
   }
 
   expect game.finishing_night() is not none
+}
+
+// On night 7 of the first sky, after the first supernova has paid for its catch and its curve.
+fn after_a_supernova() -> Game {
+  var game = Game(1)
+  for (night, hours) in [(4, 5), (5, 1), (6, 1)] {
+    sleep_until(edit game, night)
+    chase(edit game, hours)
+  }
+
+  game.begin_next_night()
+  game
+}
+
+const curve = `{"night_number":6,"id":0,"event":{"supernova":[0,"light_curve"]},"pay":78}`
+
+test "a save is refused if a supernova paid twice, too late, or for what it didn't earn" {
+  (before, after) = each(
+    (curve, "{curve},{curve}"),
+    (curve, curve.replace(`"night_number":6`, `"night_number":7`)),
+    (curve, curve.replace(`"id":0`, `"id":1`)),
+    (curve, curve.replace("[0,", "[1,")),
+    (curve, curve.replace("light_curve", "caught")),
+    (`"minutes":60}]`, `"minutes":30}]`),
+    (`"goal":`, `"goal":9`),
+    (`"first_night":4`, `"first_night":8`),
+    (`"host":0,"rarity":104`, `"host":18,"rarity":104`),
+  )
+  text = json.encode(after_a_supernova())
+  expect text.contains(before) and json.try_decode<Game>(text) is not none
+  expect json.try_decode<Game>(text.replace(before, after)) is none
+}
+
+test "whichever number of a supernova is damaged, the save is refused or else can be played" {
+  damage = each("0", "-1", "1e308", "72057594037927936")
+  var game = Game(1)
+  sleep_until(edit game, 4)
+  chase(edit game, 3)
+  game.begin_next_night()
+  text = json.encode(game)
+  for (start, end) in numbers_in(text) {
+    if not text[..start].contains("supernovae") { continue }
+    var damaged = json.try_decode<Game>(text[..start] + damage + text[end..]) else continue
+    chase(edit damaged, 12)
+    expect damaged.supernovae.all(star => star.is_caught() == (star.sigma_tenths() >= 50))
+    sleep_until(edit damaged, 12)
+  }
 }

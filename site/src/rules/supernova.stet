@@ -4,7 +4,7 @@ import ./calendar { Night, slot_minutes }
 import ./gear { Gear }
 import ./light
 import ./picture { Picture }
-import ./target { Target, confidence }
+import ./target { Rarity, Target, confidence }
 
 // One is due on each night whose number is a multiple of this.
 pub const nights_apart = 4
@@ -14,6 +14,16 @@ pub const shining_nights = 3
 // A host is up for at least this many slots on each of those nights.
 const fewest_slots_up = 6
 
+// A light curve takes this long on each of them.
+pub const curve_minutes = 60
+
+pub table Prize | title: Str         | bounty: Int {
+  caught        | "Supernova caught" | 150
+  light_curve   | "Light curve"      | 75
+}
+
+pub Prize is Json
+
 // What the host collected on one of those nights.
 pub data Exposure { light: Size = 0, minutes: Size = 0 }
 pub Exposure is Json
@@ -21,6 +31,7 @@ pub Exposure is Json
 pub type Supernova {
   // The host's position among the pictures.
   pub readonly host: Size,
+  pub readonly rarity: Rarity,
   // The number of the night on which it exploded.
   pub readonly first_night: Size,
   // The counted light at which it reaches 5 sigma, in twelfths.
@@ -57,7 +68,12 @@ pub fn Supernova.new(
 
   // A third of what these would count for is 4, 2 and 1 twelfths of them.
   whole = nights.map(night => light.until_dawn(target.place, target.kind.glow, gear, night, 0))
-  Supernova { host, first_night, goal: 4 * whole[0] + 2 * whole[1] + whole[2] }
+  Supernova {
+    host,
+    rarity: target.rarity,
+    first_night,
+    goal: 4 * whole[0] + 2 * whole[1] + whole[2],
+  }
 }
 
 pub fn Supernova.shines_on(self, night_number: Int) -> Bool {
@@ -95,11 +111,43 @@ pub fn Supernova.is_caught(self) -> Bool {
   @counted_light() >= @goal
 }
 
-// Counts a slot's exposure of its host.
-pub fn Supernova.expose(edit self, night_number: Int, gained: Size) {
+pub fn Exposure.has_hour(self) -> Bool { @minutes >= curve_minutes }
+
+pub fn Supernova.has_won(self, prize: Prize) -> Bool {
+  spec has_hours = every exposure in @exposures { exposure.minutes >= 60 }
+  claim result == (@sigma_tenths() >= 50 and (prize == :caught or has_hours))
+
+  match prize {
+    :caught => @is_caught()
+    :light_curve => @is_caught() and @exposures.all(exposure => exposure.has_hour())
+  }
+}
+
+pub fn Supernova.bounty(self, prize: Prize) -> Int {
+  claim result == (if prize == :caught { 150 } else { 75 }) * @rarity / 100
+
+  prize.bounty * @rarity / 100
+}
+
+pub fn Supernova.earnings(self) -> Int {
+  Prize.all.sum(prize => if @has_won(prize) { @bounty(prize) } else { 0 })
+}
+
+// Counts a slot's exposure of its host, and returns the prizes that it has just won.
+pub fn Supernova.expose(edit self, night_number: Int, gained: Size) -> List<Prize> {
   require @shines_on(night_number)
 
+  claim every prize: Prize {
+    result.count(it => it == prize)
+      == if @has_won(prize) and not (old self).has_won(prize) { 1 } else { 0 }
+  }
+
+  claim every prize: Prize { @has_won(prize) or not (old self).has_won(prize) }
+  claim @earnings() == (old self).earnings() + result.sum(prize => @bounty(prize))
+
+  before = copy self
   edit exposure = @exposures[night_number - @first_night]
   exposure.light += gained
   exposure.minutes += slot_minutes
+  Prize.all.filter(prize => @has_won(prize) and not before.has_won(prize))
 }

@@ -1,5 +1,7 @@
 import ../helpers { chase, observe, sleep_until }
+import ./calendar
 import ./game { Game }
+import ./gear { Model }
 import ./planning
 import ./player { play_greedy_night }
 import ./saves { forged, late_game }
@@ -133,4 +135,141 @@ test "in any sky and year, every supernova can be caught with the gear that it f
   }
 
   expect latest(game).is_caught() and latest(game).sigma_tenths() == 86
+}
+
+// Books the host's best hours, and returns what the clock shows whenever the supernova pays.
+fn pay_times(edit game: Game, hours: Int) -> List<(Text, Int)> {
+  for _ in 0..hours { planning.add_hour(edit game, latest(game).host) }
+  var times = List<(Text, Int)>()
+  while not game.is_dawn() {
+    lines = game.logbook.size
+    game.pass_slot()
+    for entry in game.logbook[lines..] {
+      if entry.event is :supernova(_, _) {
+        times.push((calendar.clock_time(game.night.start_of(game.slots_passed)), entry.pay))
+      }
+    }
+  }
+
+  times
+}
+
+test "the catch pays at 5 sigma, and is no discovery, and the curve pays with its last hour" {
+  var game = Game(1)
+  sleep_until(edit game, 4)
+  expect pay_times(edit game, 5) == [("02:00", 156)]
+  expect (game.cash, game.discovery_count(), game.is_charted(7)) == (254, 3, false)
+  game.begin_next_night()
+  expect pay_times(edit game, 1) == []
+  game.begin_next_night()
+  expect pay_times(edit game, 1) == [("01:30", 78)] and game.cash == 332
+}
+
+test "a night that's slept through, or has half an hour, loses the light curve" {
+  var game = Game(1)
+  sleep_until(edit game, 4)
+  chase(edit game, 5)
+  game.begin_next_night()
+  observe(edit game, 0, from: 10, to: each(10, 11))
+  game.begin_next_night()
+  chase(edit game, 1)
+  expect game.cash == 254
+}
+
+test "with its three hours in hand, the light curve waits for the catch, and pays with it" {
+  var game = Game(1)
+  for (night, hours) in [(4, 3), (5, 2)] {
+    sleep_until(edit game, night)
+    expect pay_times(edit game, hours) == []
+  }
+
+  game.begin_next_night()
+  paid = pay_times(edit game, 10)
+  expect paid.map(it => it.1) == [156, 78] and paid[0].0 == paid[1].0
+}
+
+// The rest is a plain model, from the rules' own words. It takes the weather and each half hour's
+// light from the game, and works out the rest by itself.
+data Modeled {
+  host: Size,
+  first_night: Int,
+  all_light: F64,
+  light: F64 = 0.0,
+  minutes: [Int; 3] = [0; 3],
+}
+
+const shares = [1.0, 0.5, 0.25]
+
+// Each half hour's light, on tonight and the next two nights, found by sleeping through them.
+fn three_outlooks(take game: Game, id: Size) -> List<List<Size>> {
+  var outlooks = List<List<Size>>()
+  for _ in 0..3 {
+    outlooks.push(planning.outlook(game, id))
+    game.begin_next_night()
+  }
+
+  outlooks
+}
+
+fn modeled_at_dusk(game: Game, earlier: [Modeled]) -> Modeled? {
+  if game.night_number % 4 != 0 { return none }
+  var choices = List<Modeled>()
+  for host, picture in game.pictures {
+    if not ["Galaxy", "Pair", "Cluster"].any(word => picture.title().ends_with(word)) { continue }
+    outlooks = three_outlooks(game, host)
+    if outlooks.any(night => night.count(light => light > 0) < 6) { continue }
+    all_light = [0, 1, 2].sum(age => shares[age] * F64(outlooks[age].sum()))
+    choices.push(Modeled { host, first_night: game.night_number, all_light })
+  }
+
+  choices.sorted_by(choice => earlier.count(it => it.host == choice.host)).first()
+}
+
+fn Modeled.pay(self, game: Game) -> Int {
+  rarity = game.pictures[@host].target.rarity
+  if 3.0 * @light < @all_light { return 0 }
+  150 * rarity / 100 + if @minutes.all(it => it >= 60) { 75 * rarity / 100 } else { 0 }
+}
+
+// `passed` sets how many half hours go by before the player gives up on the night.
+data Evening { on_host: u8, other: u8, passed: u8, shops: Bool }
+
+test "however it's played, each supernova's host, sigma and pay are a plain model's" (
+  seed: u32,
+  length: u8,
+  evenings: [Evening; 9],
+) {
+  set_time_limit(120s)
+  var game = Game(seed), model = List<Modeled>()
+  for _ in 0..3 { play_greedy_night(edit game) }
+  for turn in 0..length % 40 + 9 {
+    evening = evenings[turn % 9]
+    if modeled_at_dusk(game, model) is some(star) { model.push(star) }
+    if evening.shops {
+      for id in 0..18 { game.sell_prints(id) }
+      for gear in Model.all { game.buy(gear) }
+    }
+
+    for _ in 0..evening.on_host % 6 { planning.add_hour(edit game, model.last()?.host else 0) }
+    planning.fill_night(edit game, (evening.other % 16 + turn) % 16)
+    for slot in 0..min(game.bookings.size, 64 - Int(evening.passed % 64)) {
+      for edit star in model {
+        age = game.night_number - star.first_night
+        if age < 3 and game.bookings[slot] == star.host {
+          star.light += shares[age] * F64(game.forecast(star.host, slot))
+          star.minutes[age] += 30
+        }
+      }
+
+      game.pass_slot()
+      paid = game.logbook.filter(it => it.event is :supernova(_, _)).sum(it => it.pay)
+      expect paid == model.sum(it => it.pay(game))
+    }
+
+    expect game.supernovae.map(it => (it.host, F64(it.sigma_tenths())))
+      == model.map(it => (it.host, (7_500.0 * it.light / it.all_light).sqrt().floor()))
+    game.begin_next_night()
+  }
+
+  expect json.try_decode<Game>(json.encode(game)) == game
 }

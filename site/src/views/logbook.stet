@@ -14,6 +14,7 @@ fn line_for(game: Game, number: Int, entry: Entry) -> Line {
       "Identified: {picture.target.kind.title.lower_ascii()}"
     :confirmed(feature) => feature.title
     :sold_prints => "Sold prints"
+    :supernova(_, prize) => prize.title
   }
 
   Line { number, night: entry.night_number, target: picture.title(), what, pay: entry.pay }
