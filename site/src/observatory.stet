@@ -116,7 +116,9 @@ pub fn skip_to_dawn() {
 
 pub fn begin_next_night() {
   pause()
+  before = copy @game
   play(:begin_next_night)
+  announce(before)
 }
 
 // A new night keeps the picture if its target has a row, whichever tab began it.

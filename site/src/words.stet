@@ -2,6 +2,7 @@
 import ./rules/calendar { month_of }
 import ./rules/game { Game }
 import ./rules/picture { Picture }
+import ./rules/supernova { Prize, Supernova }
 import ./rules/target { Target }
 
 pub fn dollars(amount: Int) -> Text { "${amount.with_commas()}" }
@@ -30,7 +31,11 @@ pub fn best_month(target: Target) -> Str {
 expect [0, 30, 60, 150].map(hours) == ["0 h", "½ h", "1 h", "2½ h"]
 expect dollars(1_800) == "$1,800" and tenths(49) == "4.9" and tenths(5) == "0.5"
 
-// What has been found since an earlier moment of the game, in a sentence for each target.
+pub fn nights_left(star: Supernova, night_number: Int) -> Text {
+  "{star.nights_left(night_number).with_noun("night", "nights")} left"
+}
+
+// What has happened since an earlier moment of the game, in a sentence for each thing.
 pub fn news(before: Game, after: Game) -> List<Text> {
   var lines = List<Text>()
   for id, picture in after.pictures {
@@ -40,6 +45,8 @@ pub fn news(before: Game, after: Game) -> List<Text> {
       lines.push("The astronomy club tips you off about {picture.title()}.")
     }
   }
+
+  for number in 0..after.supernovae.size { lines += supernova_news(before, after, number) }
 
   if after.finishing_night() is not none and before.finishing_night() is none {
     lines.push("That was the last feature, so your survey is complete.")
@@ -56,4 +63,27 @@ fn finds(before: Picture, after: Picture) -> Text {
 
   found = after.target.features.filter(it => after.is_confirmed(it) and not before.is_confirmed(it))
   "{after.title()}: {found.map(it => it.title.lower_ascii()).join(", ")} confirmed. +{pay}"
+}
+
+fn supernova_news(before: Game, after: Game, number: Int) -> List<Text> {
+  (earlier, star) = (before.supernovae.get(number), after.supernovae[number])
+  host = after.pictures[star.host].title()
+  var lines = List<Text>()
+  if earlier is none {
+    lines.push("Supernova in the {host}, with {nights_left(star, star.first_night)}.")
+  }
+
+  for prize in Prize.all {
+    if star.has_won(prize) and not (earlier?.has_won(prize) else false) {
+      lines.push("{host}: {prize.title.lower_ascii()}. +{dollars(star.bounty(prize))}")
+    }
+  }
+
+  if star.shines_on(before.night_number)
+      and not star.shines_on(after.night_number)
+      and not star.is_caught() {
+    lines.push("The {host}'s supernova has faded uncaught.")
+  }
+
+  lines
 }

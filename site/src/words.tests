@@ -12,6 +12,14 @@ test "over a whole game, each tip and the ending are announced once" {
   expect lines.count(line => line.contains("tips you off")) == 11
   expect lines.count(line => line.contains("survey is complete")) == 1
   expect lines.count(line => line.starts_with("Smudge ")) == 13
+
+  // The last of these eleven is still shining.
+  endings = ["supernova caught", "faded uncaught"].map(it => lines.count(line => line.contains(it)))
+  expect lines.count(line => line.starts_with("Supernova in")) == 11
+  expect endings == [
+    game.supernovae.count(it => it.is_caught()),
+    game.supernovae[..10].count(it => not it.is_caught()),
+  ]
 }
 
 test "the news names and totals only what's new" {

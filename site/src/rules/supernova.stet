@@ -19,7 +19,7 @@ pub const curve_minutes = 60
 
 pub table Prize | title: Str         | bounty: Int {
   caught        | "Supernova caught" | 150
-  light_curve   | "Light curve"      | 75
+  light_curve   | "Light curve earned" | 75
 }
 
 pub Prize is Json

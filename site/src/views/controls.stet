@@ -131,10 +131,19 @@ fn detail(game: Game, is_running: Bool) -> Text {
 }
 
 fn dawn_report(game: Game) -> Text {
-  finds = game.logbook.filter(entry => {
-    entry.night_number == game.night_number and entry.event is :confirmed(_)
-  })
+  tonight = game.logbook.filter(entry => entry.night_number == game.night_number)
+  finds = tonight.filter(entry => entry.event is :confirmed(_))
+  var sentences = List<Text>()
+  if not finds.is_empty() {
+    pay = words.dollars(finds.sum(it => it.pay))
+    sentences.push("{finds.size.with_noun("discovery", "discoveries")} paid {pay}.")
+  }
 
-  if finds.is_empty() { return "Nothing new, but every exposure is kept." }
-  "{finds.size.with_noun("discovery", "discoveries")} paid {words.dollars(finds.sum(it => it.pay))}."
+  for entry in tonight {
+    if entry.event is :supernova(_, prize) {
+      sentences.push("{prize.title}, for {words.dollars(entry.pay)}.")
+    }
+  }
+
+  if sentences.is_empty() { "Nothing new, but every exposure is kept." } else { sentences.join(" ") }
 }
