@@ -15,6 +15,7 @@ html.dark {
   --gold: #f0c36d;
   --starlight: #6f93e0;
   --found: #7fdcb4;
+  --supernova: #ff9fd6;
   --font-heading: "Iowan Old Style", "Palatino Linotype", Palatino, Georgia, "Liberation Serif", serif;
   --font-size: 15px;
   --news-height: 2.3rem;

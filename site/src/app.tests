@@ -245,7 +245,7 @@ test "the page opens on the next booked target, or else on the chart's first row
   expect on_show(open_game(known_game())) == "Saffron Galaxy"
   expect on_show(open_game(late_game())) == "Spindle Galaxy"
   tab = open_game(after_greedy_nights(26))
-  expect on_show(tab) == "Fiddle Galaxy" and tab.is_enabled("Fill the night")
+  expect on_show(tab) == "Smudge 89" and tab.is_enabled("Fill the night")
 }
 
 test "through a year, each night keeps the picture if it has a row, and else shows the first row's" {

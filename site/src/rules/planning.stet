@@ -133,15 +133,17 @@ pub fn rises(game: Game, id: TargetId) -> Bool {
   game.bookings.size.any_below(slot => game.forecast(id, slot) > 0)
 }
 
-// The targets on the chart. Those that were finished on an earlier night go last, so the order
-// holds still while tonight's features are confirmed.
+// The targets on the chart. A supernova's host goes first. Those that were finished on an earlier
+// night go last, so the order holds still while tonight's features are confirmed.
 pub fn listed(game: Game) -> List<TargetId> {
   var ids = List<TargetId>()
   for id in 0..game.pictures.size {
     if game.is_charted(id) { ids.push(id) }
   }
 
-  ids.sorted_by(id => game.pictures[id].is_complete() and not has_news(game, id))
+  ids.sorted_by(
+    id => (not game.is_host(id), game.pictures[id].is_complete() and not has_news(game, id))
+  )
 }
 
 // The targets that have a row on tonight's chart, from the top.

@@ -1,3 +1,4 @@
+import ../helpers { observe }
 import ./gear { Model }
 import ./player { play_greedy_night }
 
@@ -129,14 +130,25 @@ test "a sensible player affords all the gear and finishes the survey in about a 
 }
 
 test "a finished target keeps its place until dawn, and then goes to the foot of the chart" {
+  // With a larger mirror it's finished on the second night, before any supernova.
   var game = Game(1)
-  while not game.pictures[0].is_complete() {
+  observe(edit game, 0)
+  game.buy(:mirror_20)
+  game.begin_next_night()
+  observe(edit game, 0)
+  expect game.pictures[0].is_complete() and listed(game) == [0, 1, 2, 3, 4, 5, 6, 7]
+  game.begin_next_night()
+  expect listed(game) == [1, 2, 3, 4, 5, 6, 7, 0]
+}
+
+test "a finished target heads the chart while it has a supernova, and then goes back to the foot" {
+  var game = Game(1)
+  for _ in 0..3 {
+    observe(edit game, 0)
     game.begin_next_night()
-    fill_night(edit game, 0)
-    while not game.is_dawn() { game.pass_slot() }
   }
 
-  expect listed(game) == [0, 1, 2, 3, 4, 5, 6, 7]
-  game.begin_next_night()
+  expect game.pictures[0].is_complete() and listed(game) == [0, 1, 2, 3, 4, 5, 6, 7]
+  for _ in 0..3 { game.begin_next_night() }
   expect listed(game) == [1, 2, 3, 4, 5, 6, 7, 0]
 }

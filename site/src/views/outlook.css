@@ -14,6 +14,7 @@ li {
 }
 
 small { display: block; color: var(--muted-foreground); font-size: 0.76rem }
+.supernova { color: var(--supernova); font-weight: 600 }
 
 svg { width: 22px; height: 22px }
 circle { fill: #262f50 }

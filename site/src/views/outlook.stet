@@ -8,12 +8,15 @@ pub view Outlook(game: Game) {
   <div class="outlook">
     <h3>"Clear nights ahead"</h3>
     <ol>
-      for night in nights_ahead(game) key night.day {
+      for ahead, night in nights_ahead(game) key night.day {
         <li>
           <MoonIcon night={night}/>
           <span>
             {night.date()}
             <small>"Moon {moon.percent_lit(night)}% · {words.hours(night.dark_minutes())}"</small>
+            if game.shining() is some(star) and star.shines_on(game.night_number + 1 + ahead) {
+              <small class="supernova">"Supernova"</small>
+            }
           </span>
         </li>
       }

@@ -19,11 +19,13 @@
 }
 
 .name :global(canvas) { border-radius: 4px }
-.name span { display: grid; line-height: 1.2 }
+.name > span { display: grid; line-height: 1.2 }
 .name strong, .name small { overflow: hidden; text-overflow: ellipsis; white-space: nowrap }
 .name strong { font-weight: 500 }
 .name small { color: var(--muted-foreground); font-size: 0.78rem }
 .name .complete { color: var(--found) }
+.name .supernova { color: var(--supernova); font-weight: 600; white-space: normal }
+.supernova span { font-weight: 400; white-space: nowrap }
 
 .name em { color: var(--gold); font-style: normal }
 

@@ -56,6 +56,7 @@ view Row(game: Game, id: TargetId) {
     <button
       class="plain name"
       aria-label="Show {@picture.title()}"
+      aria-describedby={if game.is_host(id) { "supernova-mark" } else { none }}
       aria-pressed={observatory.selected == id}
       on.click={select(id)}
     >
@@ -71,6 +72,11 @@ view Row(game: Game, id: TargetId) {
             {words.kind_of(@picture)}
           }
         </small>
+        if game.shining() is some(star) and star.host == id {
+          <small id="supernova-mark" class="supernova">
+            "Supernova, " <span>{words.nights_left(star, game.night_number)}</span>
+          </small>
+        }
       </span>
     </button>
     <Strip game={game} id={id}/>

@@ -58,6 +58,9 @@ test "three nights have no supernova, and the fourth announces one" {
 
   expect tab.texts(css(".panorama small")) == ["29 September, year 1"]
   expect news(tab) == ["Supernova in the Saffron Galaxy, with 3 nights left."]
+  expect tab.texts(css(".target .supernova")) == ["Supernova, 3 nights left"]
+  expect tab.texts(css(".outlook li:has(.supernova)")).map(it => it.cut_text(" Moon").0)
+    == ["9 October", "17 October"]
 }
 
 test "five hours catch it at 02:00, which is no discovery, and a reload changes nothing" {
@@ -111,4 +114,22 @@ test "one that's missed fades on its fourth dusk, and pays nothing after" {
   tab.click("Fill the night")
   run_to_dawn(tab)
   expect dawn_report(tab) == "1 discovery paid $72." and savings(tab) == "$170"
+}
+
+test "each host is the chart's first row for its three nights, which are marked ahead" {
+  set_time_limit(240s)
+  tab = open_game(after_chasing([]))
+  for host in ["Saffron", "Clover", "Saffron", "Foxglove", "Clover"] {
+    for (left, ahead) in [("3 nights", 2), ("2 nights", 1), ("1 night", 0)] {
+      expect tab.texts(css(".target strong"))[0] == "{host} Galaxy"
+      expect tab.texts(css(".target:has(.supernova) strong")) == ["{host} Galaxy"]
+      expect tab.texts(css(".target .supernova")) == ["Supernova, {left} left"]
+      expect tab.texts(css(".outlook li")).map(it => it.contains("Supernova"))
+        == [0, 1, 2].map(at => at < ahead)
+      press(tab, "Sleep instead")
+    }
+
+    expect tab.count(css(".target .supernova, .outlook .supernova")) == 0
+    press(tab, "Sleep instead")
+  }
 }
