@@ -16,6 +16,7 @@ h1 { margin: 0; font-size: 1.5rem; font-style: italic }
 }
 
 .picture { position: sticky; top: calc(var(--news-height) + min(0px, 100dvh - 800px)) }
+.picture:has(:global(.pursuit)) { top: calc(var(--news-height) + min(0px, 100dvh - 920px)) }
 
 header :global([role="tablist"]) { margin: 0; border: 0; box-shadow: none }
 main :global([role="tabpanel"]) { margin: 0; padding: 0 }

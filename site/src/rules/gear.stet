@@ -32,6 +32,8 @@ pub data Gear { mirror: Model = :mirror_15, camera: Model = :uncooled, site: Mod
 
 pub Gear is Json
 
+pub const finest = Gear { mirror: :mirror_100, camera: :cryogenic, site: :hilltop }
+
 pub fn Gear.fitted(self, part: Part) -> Model {
   match part {
     :mirror => @mirror
@@ -74,3 +76,5 @@ pub proof fn upgrades_help(gear: Gear, model: Model) {
 test "a new observatory is offered the second model of each part" {
   expect Model.all.filter(model => Gear {}.is_next(model)) == [:mirror_20, :fan_cooled, :orchard]
 }
+
+expect Model.all.all(model => not finest.is_next(model))

@@ -111,6 +111,13 @@ pub fn Supernova.is_caught(self) -> Bool {
   @counted_light() >= @goal
 }
 
+// The least light that its host would have to collect on some night, for it to be caught.
+pub fn Supernova.light_to_catch(self, night_number: Int) -> Size {
+  require @shines_on(night_number)
+
+  max(@goal - @counted_light(), 0).ceil_div(weights[night_number - @first_night])
+}
+
 pub fn Exposure.has_hour(self) -> Bool { @minutes >= curve_minutes }
 
 pub fn Supernova.has_won(self, prize: Prize) -> Bool {

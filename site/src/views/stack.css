@@ -114,6 +114,29 @@ ul, ol { margin: 0; padding: 0; list-style: none }
 .meter .planned { background: #f0c36d80 }
 .confirmed .meter i { background: var(--found) }
 
+.pursuit { background: #ff9fd60d }
+.pursuit h3 { color: var(--supernova) }
+.pursuit li { grid-template-columns: auto minmax(1.5rem, 1fr) auto 6.2rem 3.3rem }
+.pursuit em { color: var(--gold); font-style: normal }
+.pursuit .curve { grid-template-columns: minmax(0, 1fr) auto 3.3rem }
+.curve small { margin-inline-start: 10px; color: var(--muted-foreground) }
+.lost .pay { color: var(--muted-foreground); text-decoration: line-through }
+
+.nights { grid-column: 1 / -1; display: grid; grid-template-columns: repeat(3, 1fr); gap: 6px }
+
+.nights > span {
+  display: flex;
+  gap: 3px;
+  align-items: center;
+  justify-content: center;
+  border: 1px solid var(--border);
+  border-radius: 6px;
+  font-size: 0.8rem;
+}
+
+.nights .done { color: var(--found) }
+.nights .missed { color: var(--muted-foreground) }
+
 .prints { display: grid; grid-template-columns: 1fr auto; gap: 8px; align-items: center }
 .prints ol { grid-column: 1 / -1; display: grid; grid-template-columns: repeat(5, 1fr); gap: 6px }
 
@@ -151,6 +174,9 @@ ul, ol { margin: 0; padding: 0; list-style: none }
     margin-top: 7px;
   }
 
+  .pursuit li { grid-template-columns: minmax(0, 1fr) auto auto 2.8rem; column-gap: 8px }
+  .curve small { display: block; margin: 0; line-height: 1 }
+  .pursuit .curve { grid-template-columns: minmax(0, 1fr) auto 2.8rem }
   .feature { white-space: normal }
   .meter { grid-area: 2 / 1 / auto / -1; height: 3px }
   h3 small, .prints li span { display: block; margin: 0 }

@@ -1,8 +1,9 @@
 // A supernova from dusk to fading, as the player meets it all over the page.
 import test_tabs { BrowserTab, becomes_true, css, wait }
-import ../helpers { chase, known_game, open_game, saved_game, sleep_until }
+import ../helpers { chase, known_game, observe, open_game, saved_game, sleep_until }
 import ../rules/calendar
 import ../rules/game { Game }
+import ../rules/saves { late_game }
 
 with test_tabs
 
@@ -48,6 +49,14 @@ fn savings(tab: BrowserTab) -> Text { tab.texts(css(".cash"))[0] }
 
 fn dawn_report(tab: BrowserTab) -> Text { tab.texts(css(".controls small"))[0] }
 
+fn catch_row(tab: BrowserTab) -> List<Text> {
+  tab.texts(css(".pursuit li:first-child :is(.sigma, .when, .pay)"))
+}
+
+fn curve_row(tab: BrowserTab) -> List<Text> { tab.texts(css(".curve :is(.when, .pay)")) }
+
+fn hours_had(tab: BrowserTab) -> List<Text> { tab.texts(css(".nights > span")) }
+
 test "three nights have no supernova, and the fourth announces one" {
   set_time_limit(120s)
   tab = open_game(known_game())
@@ -61,19 +70,28 @@ test "three nights have no supernova, and the fourth announces one" {
   expect tab.texts(css(".target .supernova")) == ["Supernova, 3 nights left"]
   expect tab.texts(css(".outlook li:has(.supernova)")).map(it => it.cut_text(" Moon").0)
     == ["9 October", "17 October"]
+  expect catch_row(tab) == ["0.0σ", "Needs 4½ h", "$156"]
+    and curve_row(tab) == ["Still open", "$78"]
+  expect hours_had(tab) == ["Night 4", "Night 5", "Night 6"]
+  tab.click("Show Hare Nebula")
+  expect tab.count(css(".pursuit")) == 0
 }
 
 test "five hours catch it at 02:00, which is no discovery, and a reload changes nothing" {
   set_time_limit(120s)
   tab = open_game(after_chasing([]))
   add_hours(tab, 5)
+  expect catch_row(tab) == ["0.0σ → 5.2σ", "By dawn", "$156"]
   run_until(tab, "01:30")
+  expect catch_row(tab) == ["4.7σ → 5.2σ", "By dawn", "$156"]
   expect not news(tab).any(line => line.contains("supernova"))
   run_until(tab, "02:00")
   expect news(tab)[0] == "Saffron Galaxy: supernova caught. +$156"
   for button in ["Carry on", "Skip to dawn"] { tab.click(button) }
   for _ in 0..2 {
     expect dawn_report(tab) == "3 discoveries paid $98. Supernova caught, for $156."
+    expect catch_row(tab) == ["5.2σ", "Paid", "$156"]
+    expect hours_had(tab) == ["Night 4 had its hour", "Night 5", "Night 6"]
     expect tab.texts(css(".standing dd")) == ["3 of 66", "$254"] and not tab.is_visible("Smudge 49")
     tab.reload()
   }
@@ -84,9 +102,22 @@ test "an hour on each of the next two nights earns the light curve, at 01:30 on 
   tab = open_game(after_chasing([5, 1]))
   add_hours(tab, 1)
   run_until(tab, "01:00")
-  expect savings(tab) == "$254"
+  expect savings(tab) == "$254" and curve_row(tab) == ["By dawn", "$78"]
+  expect hours_had(tab) == ["Night 4 had its hour", "Night 5 had its hour", "Night 6"]
   run_until(tab, "01:30")
   expect savings(tab) == "$332" and news(tab) == ["Saffron Galaxy: light curve earned. +$78"]
+  expect curve_row(tab) == ["Paid", "$78"]
+}
+
+test "once a night is slept through, the light curve says that it can't be earned, and isn't" {
+  set_time_limit(120s)
+  tab = open_game(after_chasing([5]))
+  press(tab, "Sleep instead")
+  expect curve_row(tab) == ["Can't be earned", "$78"]
+  expect hours_had(tab) == ["Night 4 had its hour", "Night 5 was missed", "Night 6"]
+  add_hours(tab, 1)
+  run_to_dawn(tab)
+  expect savings(tab) == "$254"
 }
 
 test "dawn tells of a light curve on a night that had no discovery, and a catch fades quietly" {
@@ -101,11 +132,14 @@ test "dawn tells of a light curve on a night that had no discovery, and a catch 
 
 test "one that's missed fades on its fourth dusk, and pays nothing after" {
   set_time_limit(120s)
-  tab = open_game(after_chasing([3]))
-  for _ in 0..2 {
-    expect news(tab) == []
-    add_hours(tab, 1)
+  tab = open_game(after_chasing([]))
+  for (at_dusk, hours, at_dawn) in [
+    ("Needs 4½ h", 3, "4.1σ"), ("Needs 3 h", 1, "4.4σ"), ("Not tonight", 1, "4.5σ"),
+  ] {
+    expect news(tab) == [] and catch_row(tab)[1] == at_dusk
+    add_hours(tab, hours)
     run_to_dawn(tab)
+    expect catch_row(tab)[..2] == [at_dawn, "Not tonight"]
     press(tab, "Next clear night")
   }
 
@@ -132,4 +166,38 @@ test "each host is the chart's first row for its three nights, which are marked 
     expect tab.count(css(".target .supernova, .outlook .supernova")) == 0
     press(tab, "Sleep instead")
   }
+}
+
+test "earlier light counts for nothing, and a mirror that's bought afterward helps" {
+  set_time_limit(120s)
+  var game = known_game()
+  observe(edit game, 0)
+  sleep_until(edit game, 4)
+  tab = open_game(game)
+  expect catch_row(tab)[..2] == ["0.0σ", "Needs 4½ h"]
+    and tab.texts(css(".figures dd"))[1] == "29.2"
+  for button in ["Workshop", "Buy the 20 cm mirror for $150", "Tonight"] { tab.click(button) }
+  expect catch_row(tab)[1] == "Needs 2½ h"
+  add_hours(tab, 3)
+  run_until(tab, "00:30")
+  expect catch_row(tab)[1] == "By dawn"
+  run_until(tab, "01:00")
+  expect catch_row(tab)[1] == "Paid"
+  for button in ["Carry on", "Skip to dawn"] { tab.click(button) }
+  expect savings(tab) == "$176"
+}
+
+test "the first version's save has its first supernova on night 28, at its host's rarity" {
+  set_time_limit(120s)
+  tab = open_game(late_game())
+  expect tab.texts(css(".standing dd")) == ["57 of 65", "$3,383"]
+  tab.click("Clear")
+  for _ in 25..=27 {
+    expect not tab.screen().contains("Supernova,") and tab.count(css(".pursuit")) == 0
+    press(tab, "Sleep instead")
+  }
+
+  expect news(tab) == ["Supernova in the Anchor Galaxy, with 3 nights left."]
+  tab.click(css(".target:has(.supernova) .name"))
+  expect (catch_row(tab)[2], curve_row(tab)[1]) == ("$195", "$97")
 }
