@@ -24,6 +24,7 @@ pub fn paint_elliptical(edit plate: Plate, edit brush: Brush) {
     plate.glow(center, 0.007 + F64(step) * 0.0002, young_stars * (0.13 * knot))
   }
 
+  plate.galaxy = disc
   plate.mark(:jet, disc.center + polar(0.32, heading), 0.12)
   paint_ripples(edit plate, disc)
 }
@@ -53,6 +54,7 @@ pub fn paint_cluster(edit plate: Plate, edit brush: Brush) {
     paint_blob(edit plate, member, old_stars * brush.between(3.0, 7.0))
   }
 
+  plate.galaxy = Disc { center: middle, radius: 0.6, squash: 1.0, turn: point(1.0, 0.0) }
   plate.mark(:swarm, middle, 0.8)
   heading = brush.angle()
   for (distance, turned, length) in [(0.44, 0.0, 0.5), (0.38, pi, 0.3), (0.58, 1.9, 0.16)] {

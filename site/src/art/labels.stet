@@ -1,5 +1,6 @@
 // Where the circles' labels go. A picture is ruled into lines, and each label gets one to itself,
 // so two can't meet however wide their words turn out. Distances are a plate's.
+import ../rules/target { Target }
 import ./plate { Mark, Point, aspect, point }
 
 const line_count = 13
@@ -25,6 +26,32 @@ spec fn have_own_lines(labels: [Label]) -> Bool {
     0 <= labels[later].line < line_count
       and every earlier in 0..later { labels[earlier].line != labels[later].line }
   }
+}
+
+// Features that are still to be found are given their places too, so that no label ever moves.
+pub fn for_features(target: Target, marks: [Mark]) -> List<Label> {
+  arrange(marks.filter(mark => target.features.any(it => it != :body and mark.feature == it)))
+}
+
+// One more label, which leaves the others where they are.
+pub fn place_beside(mark: Mark, placed: [Label]) -> Label {
+  claim is_free(result.line, placed)
+
+  best_place(mark, placed.map(label => label.mark) + [mark], placed).0
+}
+
+// How many of these labels would cover some of another circle, and then how many of their own
+// circles would cross it, which matters less.
+pub fn crowding(mark: Mark, placed: [Label]) -> (Int, Int) {
+  covering =
+    placed.count(label => (label.nearest_to(mark.at) - mark.at).length() < mark.radius + clearance)
+  crossing = placed.count(label => {
+    apart = (label.mark.at - mark.at).length()
+    is_inside_large_circle = label.mark.radius > 0.25 and apart + mark.radius < label.mark.radius
+    apart < label.mark.radius + mark.radius and not is_inside_large_circle
+  })
+
+  (covering, crossing)
 }
 
 pub fn arrange(marks: [Mark]) -> List<Label> {
@@ -79,7 +106,7 @@ spec fn is_free(line: Int, placed: [Label]) -> Bool {
 }
 
 fn Label.size(self) -> Point {
-  point(F64(@mark.feature.title.size) * letter_width + padding, line_height)
+  point(F64(@mark.title().size) * letter_width + padding, line_height)
 }
 
 fn Label.top_left(self) -> Point {
@@ -108,10 +135,12 @@ fn Label.fault_count(self, marks: [Mark], placed: [Label]) -> Int {
     + placed.count(other => @hides_tie_of(other) or other.hides_tie_of(self))
 }
 
-// A label may lie in a larger circle that has its own inside, as a shell has a white dwarf.
+// A label may lie in a larger circle that has its own inside, as a shell has a white dwarf, but not
+// over the middle of it.
 fn Label.hides(self, mark: Mark) -> Bool {
   is_nested = (@mark.at - mark.at).length() + @mark.radius < mark.radius
-  not is_nested and (@nearest_to(mark.at) - mark.at).length() < mark.radius + clearance
+  gap = (@nearest_to(mark.at) - mark.at).length()
+  if is_nested { gap == 0.0 } else { gap < mark.radius + clearance }
 }
 
 fn Label.hides_tie_of(self, other: Label) -> Bool {

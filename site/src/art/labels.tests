@@ -1,4 +1,5 @@
 import ../rules/catalog
+import ./new_star
 import ./painter
 
 // Some points along a label's tie, from the label to the edge of its circle.
@@ -16,7 +17,7 @@ test "in any sky, each circle is tied to a label that covers no feature or tie" 
   set_time_limit(120s)
   for target in catalog.targets(seed) {
     painted = painter.paint(painter.Order(target, 4))
-    marks = painted.marks.filter(it => it.feature != :body and target.features.has(it.feature))
+    marks = painted.marks.filter(it => target.features[1..].any(feature => it.feature == feature))
     labels = arrange(marks)
     for mark in marks {
       label = labels.first_where(it => it.mark == mark) else panic("a circle has no label")
@@ -29,4 +30,33 @@ test "in any sky, each circle is tied to a label that covers no feature or tie" 
       }
     }
   }
+}
+
+fn expect_supernovae_clear(seed: u32, night: Int) {
+  for target in catalog.targets(seed).filter(it => it.kind.is_galaxy) {
+    painted = painter.paint(painter.Order(target, 4))
+    labels = for_features(target, painted.marks)
+    mark = new_star.locate(painted, labels, night) else panic("it has no place")
+    expect mark.at.x.abs() + mark.radius < aspect and mark.at.y.abs() + mark.radius < 1.0
+    expect labels.all(other => (other.nearest_to(mark.at) - mark.at).length() > mark.radius)
+
+    label = place_beside(mark, labels)
+    expect 0.02 < label.tie_length() < 1.0
+    for other in labels + [label] { expect not covers(label, other.mark.at) }
+  }
+}
+
+test "in any galaxy, a supernova is clear of the features' labels, and its own covers nothing" (
+  seed: u32,
+  night: u16,
+) {
+  set_time_limit(120s)
+  expect_supernovae_clear(seed, night)
+}
+
+// These are a thin galaxy with a label over each end, a crowded pair, a spiral whose near lines are
+// all taken, and a ring whose nucleus a label would cover.
+test "a supernova finds room in the most awkward galaxies" {
+  (seed, night) = each((265_729, 0), (9_492, 52), (7_057, 32), (5_156, 108))
+  expect_supernovae_clear(u32(seed), night)
 }

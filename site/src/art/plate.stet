@@ -20,8 +20,10 @@ pub Color is vector
 pub fn color(r: F64, g: F64, b: F64) -> Color { Color { r, g, b } }
 pub fn Color.mix(self, other: Color, share: F64) -> Color { self + (other - self) * share }
 
-// Where to draw a circle round a feature.
-pub data Mark { feature: Feature, at: Point, radius: F64 }
+// Where to draw a circle round a feature, or with none, round a supernova.
+pub data Mark { feature: Feature?, at: Point, radius: F64 }
+
+pub fn Mark.title(self) -> Str { @feature?.title else "Supernova" }
 
 pub type Plate {
   pub readonly width: Int,
@@ -29,6 +31,8 @@ pub type Plate {
   // Red, green and blue for each pixel, row by row.
   pub readonly levels: List<u16>,
   pub readonly marks: List<Mark> = [],
+  // The part of a galaxy where its stars may explode.
+  pub galaxy: Disc? = none,
 }
 
 pub fn Plate.new(width: Int) -> Plate {

@@ -24,6 +24,7 @@ pub fn paint_spiral(edit plate: Plate, edit brush: Brush, has_bar: Bool) {
   }
 
   paint_disc(edit plate, edit brush, spiral)
+  plate.galaxy = disc
   plate.mark(:bar, disc.center, 0.3)
   plate.mark(:arms, spiral.on_arm(0.68, 0.0), 0.17)
   plate.mark(:dust_lanes, spiral.on_arm(0.5, pi + 0.3), 0.1)
@@ -93,6 +94,7 @@ pub fn paint_edge_on(edit plate: Plate, edit brush: Brush) {
     behind_dust(light, lane * ends * (1.9 + 1.8 * ragged))
   })
 
+  plate.galaxy = Disc { ..disc, squash: 0.14 }
   plate.mark(:dust_lanes, disc.to_plate(point(0.3, 0.012)), 0.1)
   paint_stream(edit plate, edit brush, disc)
 }
@@ -127,6 +129,7 @@ pub fn paint_ring_galaxy(edit plate: Plate, edit brush: Brush) {
     plate.glow(center, brush.between(0.004, 0.008), young_stars * (0.15 + 0.7 * brush.rarely(3)))
   }
 
+  plate.galaxy = Disc { ..disc, radius: 0.7 }
   plate.mark(:ring, disc.center, 0.68)
   paint_nursery(edit plate, edit brush, disc.to_plate(polar(0.92, brush.angle())))
 }
@@ -143,6 +146,13 @@ pub fn paint_collision(edit plate: Plate, edit brush: Brush) {
       plate.mark(:dust_lanes, spiral.on_arm(0.4, 0.3), 0.08)
       plate.mark(:tails, tail_middle, 0.16)
     }
+  }
+
+  plate.galaxy = Disc {
+    center: point(0.0, 0.0),
+    radius: 0.62,
+    squash: 0.6,
+    turn: polar(1.0, heading),
   }
 
   paint_nursery(edit plate, edit brush, polar(0.1, heading + pi / 2.0))

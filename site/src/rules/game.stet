@@ -516,3 +516,17 @@ pub fn Game.shining(self) -> read Supernova? {
 }
 
 pub fn Game.is_host(self, id: TargetId) -> Bool { @shining()?.host == id }
+
+// The one supernova that a target's picture shows.
+pub fn Game.pictured_supernova(self, id: TargetId) -> read Supernova? {
+  // It's the one that's shining, or else the latest catch.
+  claim if @is_host(id) {
+    result == @shining()
+  } else {
+    result == @supernovae.last_where(star => star.host == id and star.is_caught())
+  }
+
+  @supernovae.last_where(star => {
+    star.host == id and (star.shines_on(@night_number) or star.is_caught())
+  })
+}

@@ -17,8 +17,8 @@ const fewest_slots_up = 6
 // A light curve takes this long on each of them.
 pub const curve_minutes = 60
 
-pub table Prize | title: Str         | bounty: Int {
-  caught        | "Supernova caught" | 150
+pub table Prize | title: Str           | bounty: Int {
+  caught        | "Supernova caught"   | 150
   light_curve   | "Light curve earned" | 75
 }
 

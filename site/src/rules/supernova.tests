@@ -188,6 +188,20 @@ test "with its three hours in hand, the light curve waits for the catch, and pay
   expect paid.map(it => it.1) == [156, 78] and paid[0].0 == paid[1].0
 }
 
+test "a picture shows the supernova that's shining, or else its latest catch" {
+  // The Saffron Galaxy hosts those of nights 4 and 12.
+  (second_hours, afterward) = each((0, 4), (12, 12))
+  var game = Game(1), shown = List<Int?>()
+  for (night, hours) in [(3, 0), (4, 5), (7, 0), (8, 0), (12, second_hours), (14, 0), (15, 0)] {
+    sleep_until(edit game, night)
+    if hours > 0 { chase(edit game, hours) }
+    shown.push(game.pictured_supernova(0)?.first_night)
+  }
+
+  expect shown == [none, 4, 4, 4, 12, 12, afterward]
+  expect game.pictured_supernova(3) is none
+}
+
 // The rest is a plain model, from the rules' own words. It takes the weather and each half hour's
 // light from the game, and works out the rest by itself.
 data Modeled {

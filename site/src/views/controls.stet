@@ -145,5 +145,9 @@ fn dawn_report(game: Game) -> Text {
     }
   }
 
-  if sentences.is_empty() { "Nothing new, but every exposure is kept." } else { sentences.join(" ") }
+  if sentences.is_empty() {
+    "Nothing new, but every exposure is kept."
+  } else {
+    sentences.join(" ")
+  }
 }

@@ -6,6 +6,7 @@ import widgets/dialog
 import widgets/toasts
 import ../rules/game { Game, TargetId }
 import ../rules/picture { Picture }
+import ../rules/supernova { Supernova }
 import ../words
 import ./photo { Photo }
 
@@ -19,7 +20,7 @@ pub view Gallery(game: Game) {
     for id, picture in game.pictures key id {
       <li>
         if game.is_charted(id) {
-          <Card picture={picture} on.open={@opened = id}/>
+          <Card picture={picture} supernova={game.pictured_supernova(id)} on.open={@opened = id}/>
         } else {
           <p class="blank">"Charted at {picture.target.unlocked_by} discoveries"</p>
         }
@@ -27,13 +28,22 @@ pub view Gallery(game: Game) {
     }
   </ul>
   if @opened is some(id) and game.is_charted(id) {
-    <Closeup picture={game.pictures[id]} on.close={@opened = none}/>
+    <Closeup
+      picture={game.pictures[id]}
+      supernova={game.pictured_supernova(id)}
+      on.close={@opened = none}
+    />
   }
 }
 
-view Card(picture: Picture, on.open) {
+view Card(picture: Picture, supernova: Supernova?, on.open) {
   <button class="plain panel" aria-label="Open {picture.title()}" on.click={on.open()}>
-    <Photo target={picture.target} clarity={picture.clarity()} width={card_width}/>
+    <Photo
+      target={picture.target}
+      clarity={picture.clarity()}
+      width={card_width}
+      supernova={supernova}
+    />
     <strong>{picture.title()}</strong>
     <small>{caption(picture)}</small>
   </button>
@@ -44,7 +54,7 @@ fn caption(picture: Picture) -> Text {
   "{words.hours(picture.minutes)} · clarity {words.tenths(picture.clarity_tenths())}"
 }
 
-view Closeup(picture: Picture, on.close) {
+view Closeup(picture: Picture, supernova: Supernova?, on.close) {
   live is_developing = picture.light > 0 and not photo.is_painted(picture.target, closeup_width)
   live found = picture.target.features.filter(it => picture.is_confirmed(it))
 
@@ -54,6 +64,7 @@ view Closeup(picture: Picture, on.close) {
         target={picture.target}
         clarity={picture.clarity()}
         width={closeup_width}
+        supernova={supernova}
         id="closeup"
       />
     </Zoomable>

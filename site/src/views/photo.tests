@@ -1,5 +1,6 @@
+import json
 import test_tabs { BrowserTab, becomes_true, css, wait }
-import ../helpers { known_game, observe, open_game, saved_game }
+import ../helpers { chase, known_game, observe, open_game, saved_game, sleep_until }
 import ../rules/game { Game }
 import ../rules/gear { Model }
 import ../rules/player { play_greedy_night }
@@ -133,4 +134,63 @@ test "however alike two targets are, each is shown with its own pixels and its o
     found = picture.target.features.filter(it => it != :body and picture.is_confirmed(it))
     expect tab.texts(css(".circle")).sorted() == found.map(it => Text(it.title)).sorted()
   }
+}
+
+// How much greener a canvas is than its target alone would be, where the supernova of night 4 is.
+fn starlight(tab: BrowserTab, canvas: Str, width: Int) -> Int {
+  picture = saved_game(tab).pictures[0]
+  painted = painter.paint(Order(picture.target, width))
+  labeled = labels.for_features(picture.target, painted.marks)
+  mark = new_star.locate(painted, labeled, 4) else panic("it has no place")
+  half = F64(painted.height) / 2.0
+  column = ((mark.at.x + 4.0 / 3.0) * half).to_int_clamped(0, width)
+  row = ((mark.at.y + 1.0) * half).to_int_clamped(0, width)
+  smoothing = max(600.0 / F64(width), 1.0).sqrt()
+  without =
+    Darkroom().develop(painted, picture.clarity() * smoothing)[(row * width + column) * 4 + 1]
+  scale = tab.bounding_box(css(canvas)).width / F64(width)
+  tab.color_at(css(canvas), (F64(column) + 0.5) * scale, (F64(row) + 0.5) * scale).g - without
+}
+
+test "a supernova comes out as its own sigma grows, however clear its host already is" {
+  set_time_limit(180s)
+  var game = known_game(), levels = List<Int>()
+  observe(edit game, 0)
+  sleep_until(edit game, 4)
+  tab = open_game(game)
+  for hours in [0, 1, 2, 5] {
+    var later = copy game
+    chase(edit later, hours)
+    tab.store(:local, "observatory", json.encode(later))
+    wait(1s)
+    levels.push(starlight(tab, "#picture", 600))
+    expect tab.texts(css(".circle")).has("Supernova") == (hours == 5)
+  }
+
+  expect levels[0] == 0 and 0 < levels[1] < levels[2] < levels[3] and levels[3] > 150
+}
+
+test "after it fades, a catch is still in every picture of its host, and a miss is in none" {
+  set_time_limit(180s)
+  (hours, is_caught) = each((5, true), (4, false))
+  var game = known_game()
+  sleep_until(edit game, 4)
+  chase(edit game, hours)
+  sleep_until(edit game, 7)
+  tab = open_game(game)
+  wait(1s)
+  expect tab.texts(css(".circle")).has("Supernova") == is_caught
+  var levels =
+    [starlight(tab, "#picture", 600), starlight(tab, ".target.selected canvas", 96)].list()
+  tab.click("Labels")
+  expect tab.count(css(".circle")) == 0
+  tab.click("Gallery")
+  wait(1s)
+  levels.push(starlight(tab, ".wall li:first-child canvas", 320))
+
+  // This is the canvas that Save picture saves.
+  tab.click("Open Saffron Galaxy")
+  wait(1s)
+  levels.push(starlight(tab, "#closeup", 960))
+  expect levels.all(level => if is_caught { level > 150 } else { level == 0 })
 }

@@ -60,7 +60,12 @@ view Row(game: Game, id: TargetId) {
       aria-pressed={observatory.selected == id}
       on.click={select(id)}
     >
-      <Photo target={@picture.target} clarity={@picture.clarity()} width={96}/>
+      <Photo
+        target={@picture.target}
+        clarity={@picture.clarity()}
+        width={96}
+        supernova={game.pictured_supernova(id)}
+      />
       <span>
         <strong>{@picture.title()}</strong>
         <small class.complete={@picture.is_complete()}>

@@ -1,7 +1,7 @@
 // One target's picture, with what has been found in it and what its prints will fetch.
 import icons { Icon }
 import ../art/labels { Label }
-import ../art/plate { Mark }
+import ../art/plate
 import ../observatory
 import ../rules/game { Game, TargetId }
 import ../rules/light
@@ -9,7 +9,7 @@ import ../rules/picture { Picture }
 import ../rules/planning
 import ../rules/pursuit { Chance }
 import ../rules/supernova { Supernova }
-import ../rules/target { Edition, Feature, Target, confidence }
+import ../rules/target { Edition, Feature, confidence }
 import ../words
 import ./photo { Photo, full_width }
 
@@ -19,8 +19,23 @@ data Prospect { light_by_dawn: Size, outlook: List<Size> }
 pub view Stack(game: Game, id: TargetId) {
   var shows_labels = true
   live picture = game.pictures[id]
-  live marks = marks_to_label(@picture.target)
-  live arranged = labels.arrange(@marks).sorted_by(label => label.mark.feature.clarity)
+  live target = @picture.target
+  live arranged = labels.for_features(@target, photo.marks_of(@target))
+    .sorted_by(label => label.mark.feature?.clarity else 0)
+  live supernova = game.pictured_supernova(id)
+  live caught_night = if @supernova is some(star) and star.is_caught() {
+    some(star.first_night)
+  } else {
+    none
+  }
+
+  live supernova_label = if @caught_night is some(night) {
+    photo.mark_of_supernova(@target, full_width, night)
+      .map(mark => labels.place_beside(mark, @arranged))
+  } else {
+    none
+  }
+
   live prospect = Prospect {
     light_by_dawn: planning.light_by_dawn(game, id),
     outlook: planning.outlook(game, id),
@@ -33,7 +48,7 @@ pub view Stack(game: Game, id: TargetId) {
         <h2>{@picture.title()}</h2>
         <p>"{words.kind_of(@picture)} · best in {words.best_month(@picture.target)}"</p>
       </hgroup>
-      if @picture.confirmed_count() > 1 {
+      if @picture.confirmed_count() > 1 or @caught_night is not none {
         <label class="labels">
           <input type="checkbox" role="switch" checked={edit @shows_labels}/>
           "Labels"
@@ -45,12 +60,18 @@ pub view Stack(game: Game, id: TargetId) {
         target={@picture.target}
         clarity={observatory.shown_clarity}
         width={full_width}
+        supernova={@supernova}
         id="picture"
         role="img"
         aria-label="{@picture.title()}, at a clarity of {words.tenths(@picture.clarity_tenths())}"
       />
-      for label in @arranged key label.mark.feature {
-        if @shows_labels and @picture.is_confirmed(label.mark.feature) { <Circle label={label}/> }
+      if @shows_labels {
+        for label in @arranged key label.mark.title() {
+          if label.mark.feature is some(feature) and @picture.is_confirmed(feature) {
+            <Circle label={label}/>
+          }
+        }
+        if @supernova_label is some(label) { <Circle label={label}/> }
       }
       if @picture.light == 0 and observatory.shown_clarity == 0.0 {
         <p class="static">"Nothing but static, so far"</p>
@@ -61,11 +82,6 @@ pub view Stack(game: Game, id: TargetId) {
     <Features picture={@picture} prospect={@prospect}/>
     <Prints picture={@picture} on.sell={observatory.sell_prints(id)}/>
   </section>
-}
-
-// Features that are still to be found are given their places too, so that no label ever moves.
-fn marks_to_label(target: Target) -> List<Mark> {
-  photo.marks_of(target).filter(it => it.feature != :body and target.features.has(it.feature))
 }
 
 view Circle(label: Label) {
@@ -85,7 +101,7 @@ view Circle(label: Label) {
       style.rotate="{(-@reach.y).atan2(-@reach.x)}rad"
     ></i>
     <span style.translate="{-100.0 * label.anchor_share().x}% {-100.0 * label.anchor_share().y}%">
-      {@mark.feature.title}
+      {@mark.title()}
     </span>
   </div>
 }
