@@ -137,6 +137,7 @@ view Congratulations(night_number: Int) {
       <p>
         "You confirmed the last of {observatory.game.discovery_count()} features on night {night_number}. Any picture would still be better for another hour."
       </p>
+      <p>"Supernovae so far: {words.supernova_tally(observatory.game)}."</p>
     </div>
     <button on.click={@room = :gallery}>"See the gallery"</button>
   </section>

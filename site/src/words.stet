@@ -35,6 +35,13 @@ pub fn nights_left(star: Supernova, night_number: Int) -> Text {
   "{star.nights_left(night_number).with_noun("night", "nights")} left"
 }
 
+// Such as "2 caught of 3, 1 light curve".
+pub fn supernova_tally(game: Game) -> Text {
+  caught = game.supernovae.count(star => star.has_won(:caught))
+  curves = game.supernovae.count(star => star.has_won(:light_curve))
+  "{caught} caught of {game.supernovae.size}, {curves.with_noun("light curve", "light curves")}"
+}
+
 // What has happened since an earlier moment of the game, in a sentence for each thing.
 pub fn news(before: Game, after: Game) -> List<Text> {
   var lines = List<Text>()

@@ -11,7 +11,7 @@ figcaption small { margin-inline-start: 8px; color: var(--gold) }
 
 ol {
   display: grid;
-  grid-template-columns: repeat(3, 1fr);
+  grid-template-columns: repeat(2, 1fr);
   gap: 12px 24px;
   margin: 22px 0;
   padding: 0;
@@ -31,7 +31,10 @@ footer {
 }
 
 @media (width < 640px) {
-  .guide { padding: 18px 16px }
+  .guide { padding: 18px 16px 0 }
   .exposures { grid-template-columns: 1fr 1fr }
   ol { grid-template-columns: 1fr; margin-block: 14px }
+
+  /* Its button has the focus, and would otherwise scroll the title out of sight. */
+  footer { position: sticky; bottom: 0; padding: 10px 0 18px; background: inherit }
 }

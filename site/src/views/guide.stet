@@ -49,6 +49,10 @@ pub view Guide(children: view(), on.close) {
         <strong>"Grow the observatory."</strong>
         "Sell prints, and buy a larger mirror, a cooler camera or a darker site. Find every feature to finish the survey."
       </li>
+      <li>
+        <strong>"Catch a supernova."</strong>
+        "Every fourth night one flares in a galaxy that you know, and shines for three nights, counting half as much each night. Book its host until it reaches {confidence}σ. An hour on all three nights earns its light curve too."
+      </li>
     </ol>
     <footer>
       children()

@@ -8,3 +8,9 @@
 }
 
 .logbook > button { justify-self: center; color: var(--muted-foreground) }
+
+.stats { grid-template-columns: repeat(auto-fit, minmax(8.2rem, 1fr)); column-gap: 16px }
+
+@media (width < 560px) {
+  .stats > :last-child { grid-column: 1 / -1 }
+}

@@ -46,6 +46,11 @@ pub view Logbook(game: Game, on.start_over) {
       <div>
         <dt>"From prints"</dt><dd>{words.dollars(game.pictures.sum(it => it.print_sales()))}</dd>
       </div>
+      <div>
+        <dt>"From supernovae"</dt>
+        <dd>{words.dollars(game.supernovae.sum(it => it.earnings()))}</dd>
+        <dd>{words.supernova_tally(game)}</dd>
+      </div>
     </dl>
     <data_table.Table
       table={@table}

@@ -9,7 +9,8 @@ test "an empty logbook says so" {
   tab = open_game(known_game())
   tab.click("Logbook")
   expect tab.is_visible("Nothing yet. Your first discovery goes here.")
-  expect tab.texts(css(".stats dd")) == ["0 h", "0 of 18", "$0", "$0"]
+  expect tab.texts(css(".stats dd"))
+    == ["0 h", "0 of 18", "$0", "$0", "$0", "0 caught of 0, 0 light curves"]
 }
 
 test "the logbook lists the newest first, and totals discoveries apart from prints" {
@@ -26,7 +27,8 @@ test "the logbook lists the newest first, and totals discoveries apart from prin
     "Saffron Galaxy", "Sold prints", "1", "$12",
     "Saffron Galaxy", "Main body", "1", "$10",
   ]
-  expect tab.texts(css(".stats dd")) == ["5 h", "0 of 18", "$24", "$12"]
+  expect tab.texts(css(".stats dd"))
+    == ["5 h", "0 of 18", "$24", "$12", "$0", "0 caught of 0, 0 light curves"]
 }
 
 // These are added up from the save's own lines. The last two make its $3,383 and the $7,370 spent.
@@ -34,5 +36,6 @@ test "late in a game, the totals cover every picture" {
   set_time_limit(60s)
   tab = open_game(late_game())
   tab.click("Logbook")
-  expect tab.texts(css(".stats dd")) == ["255½ h", "15 of 18", "$7,684", "$3,069"]
+  expect tab.texts(css(".stats dd"))
+    == ["255½ h", "15 of 18", "$7,684", "$3,069", "$0", "0 caught of 0, 0 light curves"]
 }

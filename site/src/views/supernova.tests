@@ -1,8 +1,10 @@
 // A supernova from dusk to fading, as the player meets it all over the page.
-import test_tabs { BrowserTab, becomes_true, css, wait }
+import test_tabs { BrowserTab, becomes_true, css, role, wait }
 import ../helpers { chase, known_game, observe, open_game, saved_game, sleep_until }
 import ../rules/calendar
 import ../rules/game { Game }
+import ../rules/planning
+import ../rules/player { play_greedy_night }
 import ../rules/saves { late_game }
 
 with test_tabs
@@ -148,6 +150,8 @@ test "one that's missed fades on its fourth dusk, and pays nothing after" {
   tab.click("Fill the night")
   run_to_dawn(tab)
   expect dawn_report(tab) == "1 discovery paid $72." and savings(tab) == "$170"
+  tab.click("Logbook")
+  expect tab.texts(css(".stats dd"))[4..] == ["$0", "0 caught of 1, 0 light curves"]
 }
 
 test "each host is the chart's first row for its three nights, which are marked ahead" {
@@ -200,4 +204,83 @@ test "the first version's save has its first supernova on night 28, at its host'
   expect news(tab) == ["Supernova in the Anchor Galaxy, with 3 nights left."]
   tab.click(css(".target:has(.supernova) .name"))
   expect (catch_row(tab)[2], curve_row(tab)[1]) == ("$195", "$97")
+}
+
+test "on night 7 the mark is gone and the label stays, and the Logbook has its lines and totals" {
+  set_time_limit(120s)
+  tab = open_game(after_chasing([5, 1, 1]))
+  wait(1s)
+  expect tab.count(css(".target .supernova, .pursuit")) == 0
+  expect tab.texts(css(".circle")).has("Supernova")
+  tab.click("Logbook")
+  expect tab.texts(css(".stats dd"))[2..] == ["$98", "$0", "$234", "1 caught of 1, 1 light curve"]
+  expect tab.texts(css("tbody td"))[..8] == [
+    "Saffron Galaxy", "Light curve earned", "6", "$78",
+    "Saffron Galaxy", "Supernova caught", "4", "$156",
+  ]
+}
+
+// The survey is finished, and then one supernova has an hour on each night, and the next on one.
+fn after_survey() -> Game {
+  var game = known_game()
+  while game.finishing_night() is none { play_greedy_night(edit game) }
+  for (night, hours) in [(36, 12), (37, 1), (38, 1), (40, 12)] {
+    sleep_until(edit game, night)
+    chase(edit game, hours)
+  }
+
+  game
+}
+
+test "the finished survey's banner counts the supernovae, and goes on counting" {
+  set_time_limit(120s)
+  game = after_survey()
+  tab = open_game(game)
+  expect tab.texts(css(".finale p"))[1] == "Supernovae so far: 5 caught of 10, 1 light curve."
+  expect tab.has_text(css(".finale"), "the last of 66 features on night 33.")
+}
+
+test "How to play explains supernovae, and on a phone opens at its top" {
+  set_time_limit(60s)
+  tab = open_game(known_game())
+  tab.resize(320, 640)
+  tab.click("How to play")
+  expect tab.is_visible("Catch a supernova.") and tab.bounding_box(css(".guide h2")).y > 0.0
+}
+
+// Late in a game the figures are at their widest, and night 6 has the longest words.
+fn crowded_games() -> List<Game> {
+  var late = after_survey(), both = after_chasing([3, 2])
+  late.begin_next_night()
+  planning.fill_night(edit late, late.shining()?.host else panic("no supernova is shining"))
+  chase(edit both, 12)
+  [late, both, after_chasing([1, 1]), after_chasing([0])]
+}
+
+test "all that's said about a supernova fits a 320 px phone" {
+  set_time_limit(240s)
+  for game in crowded_games() {
+    tab = open_game(game)
+    tab.resize(320, 640)
+    tab.click(css(".target:has(.supernova) .name"))
+    wait(1s)
+    tab.scroll_by(css(".outlook"), 0.0, 3000.0)
+    expect not tab.bounding_box(css(".outlook")).overlaps(tab.bounding_box(css(".controls")))
+    for part in [
+      "html",
+      ".pursuit",
+      ".pursuit li:first-child .feature",
+      ".curve .feature",
+      ".target .supernova",
+      ".outlook",
+    ] {
+      expect not tab.overflows_horizontally(css(part))
+    }
+
+    cells = tab.bounding_boxes(css(".pursuit li > *"))
+    expect cells.all(cell => cells.count(other => other.overlaps(cell)) == 1)
+    tab.click(role(:tab, "Logbook"))
+    expect not tab.overflows_horizontally(css("html"))
+    tab.close()
+  }
 }

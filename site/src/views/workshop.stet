@@ -19,7 +19,7 @@ table blurb(model: Model) -> Str {
   :mirror_30  => "It takes two people to lift."
   :mirror_45  => "The neighbors have started asking."
   :mirror_70  => "A university was throwing it out."
-  :mirror_100 => "It came by crane, and the street came to watch."
+  :mirror_100 => "It had to be delivered by crane."
   :uncooled   => "Warm, and fizzing with static."
   :fan_cooled => "A fan from an old computer."
   :peltier    => "Frost forms on the case."
