@@ -75,7 +75,7 @@ pub type Game {
   // It has one line for each prize that a supernova has won, and none for any other.
   // allow(slow-guard): there's one supernova in four nights, and it has two lines at most.
   claim every number, star in @supernovae {
-    every prize: Prize {
+    every prize in Prize.all {
       times_won(@logbook, number, prize) == if star.has_won(prize) { 1 } else { 0 }
     }
   }
@@ -144,16 +144,12 @@ spec fn counts_fairly(before: Game, after: Game) -> Bool {
     if number < before.supernovae.size {
       was = before.supernovae[number]
       (host, host_was) = (after.pictures[star.host], before.pictures[star.host])
-      (star.host, star.first_night, star.goal) == (was.host, was.first_night, was.goal)
-        and every age in 0..3 {
-          (now, then) = (star.exposures[age], was.exposures[age])
-          if star.first_night + age == before.night_number {
-            now.light - then.light == host.light - host_was.light
-              and now.minutes - then.minutes == host.minutes - host_was.minutes
-          } else {
-            now == then
-          }
-        }
+      star.has_gained(
+        was,
+        before.night_number,
+        host.light - host_was.light,
+        host.minutes - host_was.minutes,
+      )
     } else {
       star.first_night == after.night_number and every it in star.exposures { it == Exposure {} }
     }
@@ -322,6 +318,9 @@ pub fn Game.pass_slot(edit self) {
     }
   }
 
+  // Nothing leaves the chart.
+  claim @discovery_count() >= (old self).discovery_count()
+
   // A slot is used once.
   claim @slots_passed == min(old @slots_passed + 1, @bookings.size) and @night == old @night
   claim @night_number == old @night_number and @bookings == old @bookings
@@ -337,6 +336,7 @@ pub fn Game.pass_slot(edit self) {
     gained = @forecast(id, slot)
     is_host = @is_host(id)
     confirmed = @pictures[id].expose(gained)
+    prove @pictures[id].confirmed_count() >= (old self).pictures[id].confirmed_count()
     target = @pictures[id].target
     @cash += confirmed.sum(feature => target.bounty(feature))
     night_number = @night_number
@@ -353,19 +353,60 @@ pub fn Game.pass_slot(edit self) {
     }
 
     prove every other in 0..@pictures.size { sales_logged(lines, other) == 0 }
+    prove every number: Size {
+      every prize: Prize { times_won(lines, number, prize) == 0 }
+    }
+
     @logbook += lines
     if is_host {
       number = @supernovae.size - 1
-      prizes = @supernovae[number].expose(night_number, gained)
-      star = @supernovae[number]
-      @cash += prizes.sum(prize => star.bounty(prize))
-      @logbook += prizes.map(prize => {
-        Entry { night_number, id, event: :supernova(number, prize), pay: star.bounty(prize) }
-      })
+      prove gained <= 30 * most_light_in_minute
+      prove @supernovae[number].exposures[night_number - @supernovae[number].first_night].minutes
+        <= 30 * slot
+      won = expose_supernova(edit @supernovae[number], number, night_number, gained)
+      @cash += won.sum(entry => entry.pay)
+      @logbook += won
     }
   }
 
   @slots_passed = slot + 1
+}
+
+// Counts a slot's exposure for a supernova, and returns a logbook line for each prize that it wins.
+fn expose_supernova(
+  edit star: Supernova,
+  number: Size,
+  night_number: Int,
+  gained: Size,
+) -> List<Entry> {
+  require star.shines_on(night_number)
+
+  claim star.has_gained(old star, night_number, gained, 30)
+  claim star.earnings() == (old star).earnings() + result.sum(entry => entry.pay)
+  claim result.sum(entry => entry.pay) >= 0
+  claim every prize: Prize { star.has_won(prize) or not (old star).has_won(prize) }
+  claim every other: Size {
+    every prize: Prize {
+      is_new = other == number and star.has_won(prize) and not (old star).has_won(prize)
+      times_won(result, other, prize) == if is_new { 1 } else { 0 }
+    }
+  }
+
+  claim every id: Int {
+    sales_logged(result, id) == 0
+      and every feature: Feature { times_paid(result, id, feature) == 0 }
+  }
+
+  claim every entry in result {
+    entry.id == star.host and entry.night_number == night_number and any prize: Prize {
+      entry.event == :supernova(number, prize) and entry.pay == star.bounty(prize)
+    }
+  }
+
+  prizes = star.expose(night_number, gained)
+  prizes.map(prize => {
+    Entry { night_number, id: star.host, event: :supernova(number, prize), pay: star.bounty(prize) }
+  })
 }
 
 spec fn Game.is_next_on(self, id: Int) -> Bool {
@@ -463,6 +504,12 @@ pub fn Game.begin_next_night(edit self) {
   claim @supernovae.size == count + if @is_due_supernova() { 1 } else { 0 }
   claim identical(@supernovae[..count], old @supernovae[..])
 
+  // It's in the right host, and its goal is set by tonight's gear.
+  claim if @supernovae.get(count) is some(star) {
+    @is_fittest_host(star.host, @pictures.size, old @supernovae)
+      and star.goal == supernova.goal_for(@pictures[star.host].target, @gear, @three_nights())
+  }
+
   @night = @clear_night_after(@night)
   @night_number += 1
   @bookings = List.filled(@night.slot_count(), none)
@@ -489,17 +536,24 @@ fn Game.can_host(self, id: TargetId) -> Bool {
 
 fn Game.times_hosted(self, id: TargetId) -> Int { @supernovae.count(star => star.host == id) }
 
-fn Game.next_host(self) -> TargetId? {
-  // Of those that can host one, it has hosted fewest, and then is the first in the Gallery.
-  claim (result is none) == every id in 0..@pictures.size { not @can_host(id) }
-  claim if result is some(host) {
-    @can_host(host) and every id in 0..@pictures.size {
-      if @can_host(id) { (@times_hosted(host), host) <= (@times_hosted(id), id) }
+// Of the first few targets that can host one, it has hosted fewest, and then comes first.
+spec fn Game.is_fittest_host(self, host: TargetId, count: Int, earlier: [Supernova]) -> Bool {
+  @can_host(host) and every id in 0..count {
+    if @can_host(id) {
+      (earlier.count(it => it.host == host), host) <= (earlier.count(it => it.host == id), id)
     }
   }
+}
+
+fn Game.next_host(self) -> TargetId? {
+  claim (result is none) == every id in 0..@pictures.size { not @can_host(id) }
+  claim if result is some(host) { @is_fittest_host(host, @pictures.size, @supernovae) }
 
   var best: TargetId? = none
   for id in 0..@pictures.size {
+    invariant (best is none) == every other in 0..id { not @can_host(other) }
+    invariant if best is some(host) { host < id and @is_fittest_host(host, id, @supernovae) }
+
     if best is some(host) and @times_hosted(host) <= @times_hosted(id) { continue }
     if @can_host(id) { best = id }
   }

@@ -27,13 +27,20 @@ pub fn in_slot(place: Place, glow: Glow, gear: Gear, night: Night, slot: Int) ->
   collected(gear, clearness(direction), if glow == :gas { glare / 4 } else { glare })
 }
 
-// What every slot of a night would give, beginning with the one at `from`.
-pub fn until_dawn(place: Place, glow: Glow, gear: Gear, night: Night, from: Size) -> Size {
+pub spec fn in_first_slots(place: Place, glow: Glow, gear: Gear, night: Night, count: Int) -> Int {
+  opaque
+
+  range_list(0, count).sum(slot => in_slot(place, glow, gear, night, slot))
+}
+
+// What every slot of a night would give.
+pub fn in_night(place: Place, glow: Glow, gear: Gear, night: Night) -> Size {
+  claim result == in_first_slots(place, glow, gear, night, night.slot_count())
   claim result
-    == range_list(from, night.slot_count()).sum(slot => in_slot(place, glow, gear, night, slot))
+    >= range_list(0, night.slot_count()).count(slot => place.is_up_throughout(night, slot))
 
   var total: Size = 0
-  for slot in from..night.slot_count() { total += in_slot(place, glow, gear, night, slot) }
+  for slot in 0..night.slot_count() { total += in_slot(place, glow, gear, night, slot) }
   total
 }
 

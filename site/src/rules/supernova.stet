@@ -57,6 +57,19 @@ pub fn can_host(picture: Picture, nights: [Night; 3]) -> Bool {
     and nights.all(night => picture.target.place.slots_up(night) >= fewest_slots_up)
 }
 
+// In twelfths, it's a third of all that the first night would give, half the second and a quarter
+// of the third.
+pub spec fn goal_for(target: Target, gear: Gear, nights: [Night; 3]) -> Int {
+  (
+    12 * whole_night(target, gear, nights[0]) + 6 * whole_night(target, gear, nights[1])
+      + 3 * whole_night(target, gear, nights[2])
+  ) / 3
+}
+
+pub spec fn whole_night(target: Target, gear: Gear, night: Night) -> Int {
+  light.in_first_slots(target.place, target.kind.glow, gear, night, night.slot_count())
+}
+
 pub fn Supernova.new(
   host: Size,
   target: Target,
@@ -67,7 +80,7 @@ pub fn Supernova.new(
   require target.place.slots_up(nights[0]) > 0
 
   // A third of what these would count for is 4, 2 and 1 twelfths of them.
-  whole = nights.map(night => light.until_dawn(target.place, target.kind.glow, gear, night, 0))
+  whole = nights.map(night => light.in_night(target.place, target.kind.glow, gear, night))
   Supernova {
     host,
     rarity: target.rarity,
@@ -140,10 +153,30 @@ pub fn Supernova.earnings(self) -> Int {
   Prize.all.sum(prize => if @has_won(prize) { @bounty(prize) } else { 0 })
 }
 
+// It's what it was, but for some more light and minutes on one night, if it shines on that night.
+pub spec fn Supernova.has_gained(
+  self,
+  was: Supernova,
+  night_number: Int,
+  light: Int,
+  minutes: Int,
+) -> Bool {
+  (@host, @rarity, @first_night, @goal) == (was.host, was.rarity, was.first_night, was.goal)
+    and every age in 0..3 {
+      (now, then) = (@exposures[age], was.exposures[age])
+      if @first_night + age == night_number {
+        now.light == then.light + light and now.minutes == then.minutes + minutes
+      } else {
+        now == then
+      }
+    }
+}
+
 // Counts a slot's exposure of its host, and returns the prizes that it has just won.
 pub fn Supernova.expose(edit self, night_number: Int, gained: Size) -> List<Prize> {
   require @shines_on(night_number)
 
+  claim @has_gained(old self, night_number, gained, 30)
   claim every prize: Prize {
     result.count(it => it == prize)
       == if @has_won(prize) and not (old self).has_won(prize) { 1 } else { 0 }

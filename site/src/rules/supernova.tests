@@ -1,5 +1,6 @@
 import ../helpers { chase, observe, sleep_until }
 import ./calendar
+import ./catchable
 import ./game { Game }
 import ./gear { Model }
 import ./planning
@@ -128,13 +129,9 @@ test "in any sky and year, every supernova can be caught with the gear that it f
 ) {
   var game = Game(seed)
   for _ in 0..skipped % 4 * 4 { play_greedy_night(edit game) }
-  sleep_until(edit game, game.night_number + 3 + Int(skipped) / 4 * 4)
-  for _ in 0..3 {
-    chase(edit game, 12)
-    game.begin_next_night()
-  }
-
-  expect latest(game).is_caught() and latest(game).sigma_tenths() == 86
+  sleep_until(edit game, game.night_number + 2 + Int(skipped) / 4 * 4)
+  catchable.catch_next_supernova(edit game)
+  expect latest(game).has_won(:light_curve) and latest(game).sigma_tenths() == 86
 }
 
 // Books the host's best hours, and returns what the clock shows whenever the supernova pays.
