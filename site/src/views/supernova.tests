@@ -1,5 +1,5 @@
 // A supernova from dusk to fading, as the player meets it all over the page.
-import test_tabs { BrowserTab, becomes_true, css, role, wait }
+import test_tabs { BrowserTab, becomes_true, css, open_tab, role, wait }
 import ../helpers { chase, known_game, observe, open_game, saved_game, sleep_until }
 import ../rules/calendar
 import ../rules/game { Game }
@@ -282,5 +282,20 @@ test "all that's said about a supernova fits a 320 px phone" {
     tab.click(role(:tab, "Logbook"))
     expect not tab.overflows_horizontally(css("html"))
     tab.close()
+  }
+}
+
+test "two tabs that run its night at once are paid for one catch" {
+  set_time_limit(120s)
+  first = open_game(after_chasing([]))
+  add_hours(first, 5)
+  second = open_tab("/")
+  second.set_frame_rate(4)
+  for tab in [first, second] { tab.click("Start observing") }
+  wait(3s)
+  (if first.is_visible("Pause") { first } else { second }).click("Skip to dawn")
+  wait(1s)
+  for tab in [first, second] {
+    expect savings(tab) == "$254" and catch_row(tab) == ["5.2σ", "Paid", "$156"]
   }
 }
