@@ -79,6 +79,11 @@ pub fn Picture.is_suspected(self, feature: Feature) -> Bool {
   @target.is_famous or (@is_identified() and @sigma_tenths(feature) >= 10 * hint_confidence)
 }
 
+// Whether its bounty is on show. A smudge's main body is, from the start.
+pub fn Picture.is_listed(self, feature: Feature) -> Bool {
+  feature == :body or @is_suspected(feature)
+}
+
 pub fn Picture.title(self) -> Text {
   if @is_identified() { @target.name } else { "Smudge {@target.number}" }
 }

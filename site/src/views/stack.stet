@@ -135,7 +135,7 @@ view Figures(picture: Picture, prospect: Prospect) {
 }
 
 view Features(picture: Picture, prospect: Prospect) {
-  live listed = picture.target.features.filter(it => it == :body or picture.is_suspected(it))
+  live listed = picture.target.features.filter(it => picture.is_listed(it))
 
   <div class="features">
     <h3>"Features" <small>"Each pays once, at {confidence}σ confidence"</small></h3>
