@@ -1,5 +1,6 @@
 import json
-import test_tabs { BrowserTab, open_blank_tab }
+import test_tabs { BrowserTab, becomes_true, css, open_blank_tab, wait }
+import ./rules/calendar
 import ./rules/game { Game, TargetId }
 import ./rules/planning
 
@@ -35,3 +36,30 @@ pub fn observe(edit game: Game, id: TargetId, from: Int = 0, to: Int = 24) {
   for slot in from..to { game.book(id, slot) }
   while not game.is_dawn() { game.pass_slot() }
 }
+
+// It waits first, since the buttons that pass a night ignore a quick second press.
+pub fn press(tab: BrowserTab, button: Str) {
+  wait(500ms)
+  tab.click(button)
+}
+
+pub fn add_hours(tab: BrowserTab, count: Int) {
+  for _ in 0..count { tab.click("Another hour on Saffron Galaxy") }
+}
+
+pub fn run_to_dawn(tab: BrowserTab) {
+  for button in ["Start observing", "Skip to dawn"] { tab.click(button) }
+}
+
+// Lets the night run until the clock reads some time, and pauses it.
+pub fn run_until(tab: BrowserTab, time: Str) {
+  tab.click(css(".controls .primary"))
+  expect becomes_true(30s, () => {
+    game = saved_game(tab)
+    calendar.clock_time(game.night.start_of(game.slots_passed)) == time
+  })
+
+  tab.click("Pause")
+}
+
+pub fn savings(tab: BrowserTab) -> Text { tab.texts(css(".cash"))[0] }

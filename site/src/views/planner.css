@@ -30,6 +30,18 @@
 .name em { color: var(--gold); font-style: normal }
 
 .stepper { display: flex; align-items: center; justify-content: space-between }
+
+/* It's no higher than the row with a figure, and takes just the width that the buttons leave. */
+.stepper > div {
+  flex: 1;
+  display: grid;
+  justify-content: center;
+  min-width: 0;
+  line-height: 1.1;
+  text-align: center;
+}
+
+.expected { color: var(--found); font-size: 0.78rem; white-space: nowrap }
 .booked { color: var(--muted-foreground); font-size: 0.9rem; white-space: nowrap }
 .booked.some { color: var(--gold); font-weight: 600 }
 

@@ -5,6 +5,7 @@ import ../rules/calendar { Night, clock_time }
 import ../rules/game { Game, TargetId }
 import ../rules/moon
 import ../rules/planning
+import ../rules/takings
 import ../words
 import ./photo { Photo }
 import ./strip { Strip }
@@ -51,6 +52,7 @@ view Hours(night: Night) {
 view Row(game: Game, id: TargetId) {
   live picture = game.pictures[id]
   live minutes = game.bookings.count(booking => booking == id) * calendar.slot_minutes
+  live expected = takings.of_row(game, id)
 
   <div class="line target" class.selected={observatory.selected == id}>
     <button
@@ -94,10 +96,18 @@ view Row(game: Game, id: TargetId) {
       >
         <Icon name={icons.minus}/>
       </button>
-      <span class="booked" class.some={@minutes > 0}>{words.hours(@minutes)}</span>
+      <div>
+        <span class="booked" class.some={@minutes > 0}>{words.hours(@minutes)}</span>
+        if @expected is some(amount) {
+          <span id="expected-{id}" class="expected">
+            "+{words.dollars(amount)}" <span class="sr-only">" by dawn"</span>
+          </span>
+        }
+      </div>
       <button
         class="icon small"
         aria-label="Another hour on {@picture.title()}"
+        aria-describedby={if @expected is none { none } else { "expected-{id}" }}
         disabled={planning.openings(game, id).is_empty()}
         on.click={observatory.add_hour(id)}
       >

@@ -1,7 +1,9 @@
 // A supernova from dusk to fading, as the player meets it all over the page.
-import test_tabs { BrowserTab, becomes_true, css, open_tab, role, wait }
-import ../helpers { chase, known_game, observe, open_game, saved_game, sleep_until }
-import ../rules/calendar
+import test_tabs { BrowserTab, css, open_tab, role, wait }
+import ../helpers {
+  add_hours, chase, known_game, observe, open_game, press, run_to_dawn, run_until, savings,
+  sleep_until,
+}
 import ../rules/game { Game }
 import ../rules/planning
 import ../rules/player { play_greedy_night }
@@ -21,33 +23,7 @@ fn after_chasing(hours: [Int]) -> Game {
   game
 }
 
-fn press(tab: BrowserTab, button: Str) {
-  wait(500ms)
-  tab.click(button)
-}
-
-fn add_hours(tab: BrowserTab, count: Int) {
-  for _ in 0..count { tab.click("Another hour on Saffron Galaxy") }
-}
-
-fn run_to_dawn(tab: BrowserTab) {
-  for button in ["Start observing", "Skip to dawn"] { tab.click(button) }
-}
-
-// Lets the night run until the clock reads some time, and pauses it.
-fn run_until(tab: BrowserTab, time: Str) {
-  tab.click(css(".controls .primary"))
-  expect becomes_true(30s, () => {
-    game = saved_game(tab)
-    calendar.clock_time(game.night.start_of(game.slots_passed)) == time
-  })
-
-  tab.click("Pause")
-}
-
 fn news(tab: BrowserTab) -> List<Text> { tab.texts(css("[role=log] p")) }
-
-fn savings(tab: BrowserTab) -> Text { tab.texts(css(".cash"))[0] }
 
 fn dawn_report(tab: BrowserTab) -> Text { tab.texts(css(".controls small"))[0] }
 
