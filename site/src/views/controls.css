@@ -11,9 +11,20 @@
   background: var(--card);
 }
 
-p { flex: 1; display: grid; min-width: 11rem; margin: 0; line-height: 1.3 }
+/* It keeps a line for the total, and is too wide for the other two to wrap while that's there. */
+p {
+  flex: 1;
+  display: grid;
+  align-content: center;
+  min-width: 12.5rem;
+  min-height: 3.1lh;
+  margin: 0;
+  line-height: 1.3;
+}
+
 strong { font: 500 1.2rem var(--font-heading) }
 small { color: var(--muted-foreground) }
+.total { color: var(--found) }
 
 .buttons {
   display: flex;
@@ -24,6 +35,9 @@ small { color: var(--muted-foreground) }
 }
 
 .primary { min-width: 10.4rem }
+
+/* Clear takes the place of Sleep instead as the total comes, and is as wide, so nothing moves. */
+.opt-out { width: 7.4rem }
 
 .to-chart { display: none }
 
@@ -40,10 +54,22 @@ small { color: var(--muted-foreground) }
 }
 
 @media (width < 560px) {
-  p { flex-basis: 100%; display: flex; flex-wrap: wrap; gap: 0 10px; align-items: baseline }
+  p {
+    flex-basis: 100%;
+    display: flex;
+    flex-wrap: wrap;
+    gap: 0 10px;
+    align-content: start;
+    align-items: baseline;
+  }
+
+  /* Without Go to the chart, the first two share a line. Dawn has no total, and covers less. */
+  .running p { min-height: 2.1lh }
+  .dawn p { min-height: 0 }
+
   strong { font-size: 1.05rem }
   .to-chart { position: absolute; top: 0; right: 10px; padding-top: 7px }
-  p:has(+ .to-chart) small { flex-basis: 100% }
+  p:has(+ .to-chart) small, .total { flex-basis: 100% }
   .buttons { flex: 1; flex-wrap: nowrap }
 
   /* Where there's no room for them side by side, a button's words go on two lines. */
@@ -55,5 +81,6 @@ small { color: var(--muted-foreground) }
     white-space: normal;
   }
 
+  .buttons .opt-out { width: clamp(3.6rem, 100vw - 16.6rem, 6.4rem); padding-inline: 0 }
   .buttons .primary { flex-grow: 1; min-width: auto }
 }

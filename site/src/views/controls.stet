@@ -4,6 +4,7 @@ import ../observatory
 import ../rules/calendar { clock_time }
 import ../rules/game { Game }
 import ../rules/planning
+import ../rules/takings
 import ../words
 
 // A night can't be had back, so the buttons that pass one wait this many milliseconds after a
@@ -16,15 +17,21 @@ var last_press: F64? = none
 pub view Controls(game: Game) {
   live selected = game.pictures[observatory.selected]
   live offer = game.pictures.sum(picture => picture.offer())
+  live expected = takings.total(game)
 
   // While the night runs, dawn may bring Next clear night under a press that began elsewhere.
   <div
     class="controls"
+    class.running={observatory.is_running}
+    class.dawn={game.is_dawn()}
     on.pointerdown={if observatory.is_running { @last_press = event.time_stamp }}
   >
     <p role="status">
       <strong>{headline(game, observatory.is_running)}</strong>
       <small>{detail(game, observatory.is_running)}</small>
+      if @expected is some(amount) {
+        <small class="total">"Expect {words.dollars(amount)} by dawn"</small>
+      }
     </p>
     if not observatory.is_running and not game.is_dawn() {
       <BarButton
@@ -51,9 +58,13 @@ pub view Controls(game: Game) {
         }
       } else {
         if planning.has_work_left(game) {
-          <BarButton class="ghost" on.press={observatory.clear_night()}>"Clear"</BarButton>
+          <BarButton class="ghost opt-out" on.press={observatory.clear_night()}>"Clear"</BarButton>
         } else {
-          <BarButton class="ghost" passes_night={true} on.press={observatory.begin_next_night()}>
+          <BarButton
+            class="ghost opt-out"
+            passes_night={true}
+            on.press={observatory.begin_next_night()}
+          >
             "Sleep instead"
           </BarButton>
         }

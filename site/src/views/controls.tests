@@ -14,10 +14,10 @@ test "a night is booked, watched until dawn, paid for, and followed by another" 
   tab = open_game(known_game())
   expect tab.is_disabled("Start observing")
   tab.click("Another hour on Saffron Galaxy")
-  expect status(tab) == ["1 h of 9 h booked", "8 h would go unused."]
+  expect status(tab) == ["1 h of 9 h booked", "8 h would go unused.", "Expect $22 by dawn"]
   tab.click("Show Hare Nebula")
   tab.click("Start observing")
-  expect status(tab) == ["Observing", "The telescope is idle."]
+  expect status(tab) == ["Observing", "The telescope is idle.", "Expect $22 by dawn"]
   expect becomes_true(20s, () => tab.is_visible("Saffron Galaxy: main body confirmed. +$10"))
   expect becomes_true(20s, () => tab.is_visible("Dawn"))
 
@@ -35,7 +35,8 @@ test "a pause or a reload stops the clock, and nothing is lost or paid twice" {
   set_time_limit(120s)
   tab = open_game(known_game())
   tab.click("Fill the night")
-  expect status(tab) == ["9 h of 9 h booked", "Every dark hour is spoken for."]
+  expect status(tab)
+    == ["9 h of 9 h booked", "Every dark hour is spoken for.", "Expect $206 by dawn"]
   tab.click("Start observing")
   expect becomes_true(10s, () => saved_game(tab).slots_passed == 3)
   tab.click("Pause")

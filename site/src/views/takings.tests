@@ -1,11 +1,12 @@
 // What the chart and the night's bar say that the bookings will bring in.
 import json
-import test_tabs { BoundingBox, BrowserTab, css, wait }
+import test_tabs { BoundingBox, BrowserTab, becomes_true, css, open_tab }
 import ../helpers {
   add_hours, known_game, observe, open_game, press, run_to_dawn, run_until, savings, sleep_until,
 }
 import ../rules/game { Game }
 import ../rules/planning
+import ../rules/player { play_greedy_night }
 
 with test_tabs
 
@@ -15,11 +16,15 @@ fn figures(tab: BrowserTab) -> List<Text> {
     .map(text => text.replace(" by dawn", ""))
 }
 
+// It's in the bar's status, which a screen reader announces.
+fn total(tab: BrowserTab) -> List<Text> { tab.texts(css(".controls [role=status] .total")) }
+
+// It's the only row with a figure, so the total is the same.
 fn saffron_reads(tab: BrowserTab, figure: Str) -> Bool {
-  figures(tab) == ["Saffron Galaxy", figure]
+  figures(tab) == ["Saffron Galaxy", figure] and total(tab) == ["Expect {figure[1..]} by dawn"]
 }
 
-fn shows_nothing(tab: BrowserTab) -> Bool { figures(tab) == [] }
+fn shows_nothing(tab: BrowserTab) -> Bool { figures(tab) == [] and total(tab) == [] }
 
 test "a third hour is seen to earn no more than two, and Clear takes the figure away" {
   set_time_limit(60s)
@@ -49,6 +54,7 @@ test "two rows share a night, through a reload, until a drag gives one of them a
   for button in ["Show Hare Nebula", "Fill the night"] { tab.click(button) }
   for _ in 0..2 {
     expect figures(tab) == ["Saffron Galaxy", "+$134", "Hare Nebula", "+$89"]
+    expect total(tab) == ["Expect $223 by dawn"]
     tab.reload()
   }
 
@@ -56,7 +62,7 @@ test "two rows share a night, through a reload, until a drag gives one of them a
   drag_whole_row(tab, "Hare Nebula")
   expect saffron_reads(tab, "+$134")
   drag_whole_row(tab, "Hare Nebula")
-  expect figures(tab) == ["Hare Nebula", "+$160"]
+  expect figures(tab) == ["Hare Nebula", "+$160"] and total(tab) == ["Expect $160 by dawn"]
 }
 
 test "a figure falls as the night pays, and leaves out prints that are on sale already" {
@@ -114,20 +120,71 @@ test "a screen reader gets a row's figure with its +" {
   expect tab.texts(css("#{id}")) == ["+$22 by dawn"]
 }
 
-fn chart_layout(tab: BrowserTab) -> List<BoundingBox> {
-  tab.bounding_boxes(css(".target, .target :is(strong, .strip, .strip > span, button)"))
+test "another tab's figures follow this one's bookings and its night" {
+  set_time_limit(60s)
+  first = open_game(known_game())
+  second = open_tab("/")
+  first.click("Fill the night")
+  expect saffron_reads(second, "+$206")
+  run_until(first, "22:30")
+  expect saffron_reads(second, "+$148")
 }
 
-test "a figure that comes or goes moves nothing on the chart" {
-  set_time_limit(240s)
+fn layout(tab: BrowserTab) -> List<BoundingBox> {
+  tab.bounding_boxes(
+    css(".controls, .controls button, .target, .target :is(strong, .strip, .strip > span, button)")
+  )
+}
+
+// From 560 to 740, and from 960 to 1280, the bar's words and its buttons compete for one line.
+const widths = [320, 390, 560, 660, 740, 780, 960, 1040, 1100, 1160, 1200, 1280, 1366]
+
+test "a figure that comes or goes moves no row, bar or button, at any width" {
+  set_time_limit(480s)
   tab = open_game(known_game())
-  for width in [320, 1366] {
+  for width in widths {
     tab.resize(width, 2000)
-    before = chart_layout(tab)
+    before = layout(tab)
     add_hours(tab, 4)
-    expect saffron_reads(tab, "+$134") and chart_layout(tab) == before
+    expect saffron_reads(tab, "+$134") and (width, layout(tab)) == (width, before)
     expect not tab.overflows_horizontally(css("html"))
-    tab.click("Clear")
-    expect chart_layout(tab) == before
+    for button in ["Fill the night", "Clear"] {
+      tab.click(button)
+      expect (width, layout(tab)) == (width, before)
+    }
+  }
+}
+
+test "nothing moves when the last booked half hour goes by, in a night that's still running" {
+  set_time_limit(240s)
+  var game = known_game()
+  game.book(0, 0)
+  tab = open_game(game)
+  for width in [320, 740, 1100, 1366] {
+    tab.resize(width, 2000)
+    tab.store(:local, "observatory", json.encode(game))
+    tab.click("Start observing")
+    before = layout(tab)
+    expect saffron_reads(tab, "+$0") and becomes_true(2s, () => shows_nothing(tab))
+    expect tab.is_visible("Observing") and (width, layout(tab)) == (width, before)
+    tab.click("Pause")
+  }
+}
+
+test "a figure in the thousands fits between its buttons, and leaves a name the room that it had" {
+  set_time_limit(240s)
+  var game = known_game()
+  for _ in 0..27 { play_greedy_night(edit game) }
+  planning.fill_night(edit game, 16)
+  tab = open_game(game)
+  expect figures(tab)[1..] == ["+$1,408"] and total(tab) == ["Expect $1,408 by dawn"]
+
+  // The room for a name was measured before the chart had figures.
+  for (width, room) in [(320, 91.5), (600, 124.3), (1366, 150.0)] {
+    tab.resize(width, 800)
+    parts = tab.bounding_boxes(css(".stepper:has(.expected) :is(button, .booked, .expected)"))
+    expect parts.all(part => parts.count(other => other.overlaps(part)) == 1)
+    expect tab.bounding_boxes(css(".target strong")).all(name => name.width >= room)
+    expect ["html", ".controls p"].all(part => not tab.overflows_horizontally(css(part)))
   }
 }
