@@ -39,7 +39,7 @@ pub view Guide(children: view(), on.close) {
     <ol>
       <li>
         <strong>"Book the dark hours."</strong>
-        "Taller bars are better light, with the target high and the Moon out of the way. Reddish gas shines through moonlight best."
+        "Taller bars are better light, with the target high and the Moon out of the way. Reddish gas shines through moonlight best. A booked row shows what you can expect from it by dawn, in bounties and new prints, and the night's bar adds those up. A smudge may bring more than it shows."
       </li>
       <li>
         <strong>"Watch the noise clear."</strong>

@@ -188,3 +188,10 @@ test "a figure in the thousands fits between its buttons, and leaves a name the 
     expect ["html", ".controls p"].all(part => not tab.overflows_horizontally(css(part)))
   }
 }
+
+test "How to play explains the figures" {
+  set_time_limit(60s)
+  tab = open_game(known_game())
+  tab.click("How to play")
+  expect tab.has_text(css(".guide"), "A booked row shows what you can expect from it by dawn")
+}
