@@ -1,6 +1,6 @@
 import json
 import test_tabs { BrowserTab, css, open_blank_tab, open_tab, role, wait }
-import ./helpers { known_game, observe, open_game, saved_game }
+import ./helpers { known_game, observe, open_game, press, saved_game, sleep_until }
 import ./rules/game { Game }
 import ./rules/player { play_greedy_night }
 import ./rules/saves { forged, late_game }
@@ -248,7 +248,7 @@ test "the page opens on the next booked target, or else on the chart's first row
   expect on_show(tab) == "Smudge 89" and tab.is_enabled("Fill the night")
 }
 
-test "through a year, each night keeps the picture if it has a row, and else shows the first row's" {
+test "through a year, a night shows a new supernova's host, or the same row, or else the first" {
   set_time_limit(480s)
   tab = open_game(after_greedy_nights(3))
   var changes = 0
@@ -266,12 +266,40 @@ test "through a year, each night keeps the picture if it has a row, and else sho
     }
 
     rows = tab.texts(css(".target strong"))
-    expect on_show(tab) == if rows.has(before) { before } else { rows[0] }
     expect tab.is_enabled("Fill the night")
-    if on_show(tab) != before { changes += 1 }
+    if saved_game(tab).night_number % 4 == 0 {
+      expect [on_show(tab)] == tab.texts(css(".target:has(.supernova) strong"))
+    } else {
+      expect on_show(tab) == if rows.has(before) { before } else { rows[0] }
+      if on_show(tab) != before { changes += 1 }
+    }
   }
 
   expect changes >= 2
+}
+
+test "a supernova takes the picture on its first night, and not on its second" {
+  set_time_limit(120s)
+  tab = open_game(known_game())
+  for _ in 0..6 { press(tab, "Sleep instead") }
+  expect on_show(tab) == "Saffron Galaxy"
+  press(tab, "Sleep instead")
+  expect on_show(tab) == "Clover Galaxy"
+  tab.click("Show Saffron Galaxy")
+  press(tab, "Sleep instead")
+  expect on_show(tab) == "Saffron Galaxy" and saved_game(tab).night_number == 9
+}
+
+test "on a supernova's first night, a booking keeps its picture, and so does a reload" {
+  set_time_limit(120s)
+  var game = known_game()
+  sleep_until(edit game, 8)
+  tab = open_game(game)
+  expect on_show(tab) == "Clover Galaxy"
+  tab.click("Another hour on Saffron Galaxy")
+  expect on_show(tab) == "Saffron Galaxy"
+  tab.reload()
+  expect on_show(tab) == "Saffron Galaxy"
 }
 
 test "a reload passes over the half hours that are gone or free" {

@@ -121,9 +121,16 @@ pub fn begin_next_night() {
   announce(before)
 }
 
-// A new night keeps the picture if its target has a row, whichever tab began it.
+// Whichever tab began it, a new night shows the host of a star that has just exploded, and otherwise
+// keeps the picture if its target has a row.
 task show_rising_target {
   restart on @game.seed, @game.night
+
+  // Nothing has been chosen when the page opens, and that isn't a new night.
+  if @chosen is not none and @game.shining() is some(star) and star.first_night == @game.night_number {
+    select(star.host)
+    return
+  }
 
   rows = planning.rows(@game)
   select(if rows.has(@selected) { @selected } else { rows.first() else @selected })
