@@ -121,13 +121,15 @@ pub fn begin_next_night() {
   announce(before)
 }
 
-// Whichever tab began it, a new night shows the host of a star that has just exploded, and otherwise
-// keeps the picture if its target has a row.
+// Whichever tab began it, a new night shows the host of a star that has just exploded, and
+// otherwise keeps the picture if its target has a row.
 task show_rising_target {
   restart on @game.seed, @game.night
 
   // Nothing has been chosen when the page opens, and that isn't a new night.
-  if @chosen is not none and @game.shining() is some(star) and star.first_night == @game.night_number {
+  if @chosen is not none
+      and @game.shining() is some(star)
+      and star.first_night == @game.night_number {
     select(star.host)
     return
   }

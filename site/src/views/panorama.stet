@@ -58,8 +58,8 @@ pub view Panorama(game: Game, minute: F64) {
           class="marker"
           role="presentation"
           class.selected={observatory.selected == id}
-          style.left="{100.0 * at.x / heavens.width}%"
-          style.top="{100.0 * at.y / heavens.height}%"
+          style.--x="{100.0 * at.x / heavens.width}cqw"
+          style.--y="{100.0 * at.y / heavens.width}cqw"
           on.click={observatory.select(id)}
         >
           <span>{game.pictures[id].title()}</span>

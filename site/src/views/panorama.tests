@@ -1,8 +1,11 @@
 import json
 import test_tabs { BrowserTab, css, role }
-import ../helpers { known_game, open_game }
+import ../helpers { known_game, open_game, press, sleep_until }
+import ../rules/game { Game }
 import ../rules/moon
 import ../rules/saves { late_game }
+import ../rules/sky { Place }
+import ../rules/target { Target }
 
 with test_tabs
 
@@ -87,4 +90,63 @@ test "a waxing crescent is lit on its western edge, toward the sunset" {
   reds =
     [-8.5, 0.0, 8.5].map(step => tab.color_at(css(canvas), (at.x + step) * scale, at.y * scale).r)
   expect reds.map(red => red > 180) == [false, false, true]
+}
+
+// Whether the selected target's name is wholly in the sky, near its marker, and clear of its ring
+// and of the other words.
+fn is_name_clear(tab: BrowserTab) -> Bool {
+  name = tab.bounding_box(css(".marker.selected span"))
+  (sky, marker) = (tab.bounding_box(css(canvas)), tab.bounding_box(css(".marker.selected")))
+  apart = (name.y + name.height / 2.0 - marker.y - marker.height / 2.0).abs()
+  tab.bounding_boxes(css(".panorama :is(h2, time)")).all(words => not words.overlaps(name))
+    and sky.x <= name.x
+    and name.x + name.width <= sky.x + sky.width
+    and sky.y <= name.y
+    and name.y + name.height <= sky.y + sky.height
+    and 13.5 <= apart <= 45.0
+}
+
+test "on a small phone at dusk on night 5, the galaxy's name and the date are apart" {
+  set_time_limit(60s)
+  tab = open_game(known_game())
+  tab.resize(320, 640)
+  for _ in 0..4 { press(tab, "Sleep instead") }
+  expect tab.texts(css(".panorama :is(.selected, small)"))
+    == ["Saffron Galaxy", "9 October, year 1"]
+  expect is_name_clear(tab)
+}
+
+// A sky whose first target has the longest name there is, and is due south at midnight on a long
+// night with a long date.
+fn sky_with_target_at(declination: Int) -> Game {
+  var game = known_game()
+  sleep_until(edit game, 400)
+  while not game.night.date().contains("December") { game.begin_next_night() }
+  target = game.pictures[0].target
+  place = Place { best_day: F64(game.night.day % 365), declination: F64(declination) }
+  moved = Target { ..target, name: "Marigold Asterism", place }
+  json.try_decode<Game>(json.encode(game).replace(json.encode(target), json.encode(moved)))
+    else panic("the altered sky was refused")
+}
+
+test "from east to west, high or low, a name keeps clear of the heading at any width" {
+  set_time_limit(480s)
+  game = sky_with_target_at(each(-6, 20, 34))
+  tab = open_game(game)
+  tab.click("Show Marigold Asterism")
+  tab.focus(css(".target.selected .strip"))
+  for width in [320, 420, 599, 600, 960, 1366] {
+    tab.resize(width, 2000)
+    tab.press("home")
+    for slot in 0..24 {
+      if game.pictures[0].target.place.is_above_horizon(
+        game.night,
+        game.night.start_of(slot) + 15,
+      ) {
+        expect (width, slot, is_name_clear(tab)) == (width, slot, true)
+      }
+
+      tab.press("right")
+    }
+  }
 }
