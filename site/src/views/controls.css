@@ -81,6 +81,6 @@ small { color: var(--muted-foreground) }
     white-space: normal;
   }
 
-  .buttons .opt-out { width: clamp(3.6rem, 100vw - 16.6rem, 6.4rem); padding-inline: 0 }
+  .buttons .opt-out { width: clamp(3.25rem, 100vw - 16.8rem, 6.4rem); padding-inline: 0 }
   .buttons .primary { flex-grow: 1; min-width: auto }
 }
