@@ -81,6 +81,11 @@ pub fn Picture.is_suspected(self, feature: Feature) -> Bool {
 
 // Whether its bounty is on show. A smudge's main body is, from the start.
 pub fn Picture.is_listed(self, feature: Feature) -> Bool {
+  claim result
+    == (feature == :body
+      or @target.is_famous
+      or (@sigma_tenths(:body) >= 50 and @sigma_tenths(feature) >= 20))
+
   feature == :body or @is_suspected(feature)
 }
 

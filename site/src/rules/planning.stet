@@ -19,6 +19,9 @@ pub fn slots_of(game: Game, owner: TargetId?) -> List<Int> {
     game.bookings[slot] != owner or result.has(slot)
   }
 
+  claim result == range_list(game.slots_passed, game.bookings.size)
+    .filter(slot => game.bookings[slot] == owner)
+
   var slots = List<Int>()
   for slot in game.slots_passed..game.bookings.size {
     if game.bookings[slot] == owner { slots.push(slot) }
@@ -106,8 +109,24 @@ pub fn clear_night(edit game: Game) {
   for slot in 0..game.bookings.size { game.release(slot) }
 }
 
+// What a target's bookings will give it, from now until some slot begins.
+pub spec fn booked_light(game: Game, id: TargetId, end: Int) -> Int {
+  opaque
+
+  range_list(game.slots_passed, end)
+    .sum(slot => if game.bookings[slot] == id { game.forecast(id, slot) } else { 0 })
+}
+
+pub spec fn booked_minutes(game: Game, id: TargetId, end: Int) -> Int {
+  opaque
+
+  30 * range_list(game.slots_passed, end).count(slot => game.bookings[slot] == id)
+}
+
 // The light that a picture will have at dawn, if the bookings stand.
 pub fn light_by_dawn(game: Game, id: TargetId) -> Size {
+  claim result == game.pictures[id].light + booked_light(game, id, game.bookings.size)
+
   game.pictures[id].light + slots_of(game, id).sum(slot => game.forecast(id, slot))
 }
 

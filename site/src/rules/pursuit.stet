@@ -7,7 +7,23 @@ import ./supernova { Supernova }
 
 // How it will stand at dawn, if the bookings do.
 pub fn by_dawn(game: Game, take star: Supernova) -> Supernova {
-  for slot in planning.slots_of(game, star.host) {
+  claim result.has_gained(
+    old star,
+    game.night_number,
+    planning.booked_light(game, old star.host, game.bookings.size),
+    planning.booked_minutes(game, old star.host, game.bookings.size),
+  )
+
+  spec was = star
+  slots = planning.slots_of(game, star.host)
+  for at, slot in slots {
+    invariant star.has_gained(
+      was,
+      game.night_number,
+      slots[..at].sum(it => game.forecast(was.host, it)),
+      30 * at,
+    )
+
     _ = star.expose(game.night_number, game.forecast(star.host, slot))
   }
 

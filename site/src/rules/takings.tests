@@ -1,4 +1,5 @@
 import ../helpers { known_game, observe, sleep_until }
+import ./dependable
 import ./gear { Model }
 import ./player { play_greedy_night }
 import ./saves { forged, late_game }
@@ -44,6 +45,8 @@ test "a row whose half hours have all gone by has no figure" {
 fn brought_in(game: Game, id: TargetId) -> Int {
   game.logbook.sum(entry => if entry.id == id { entry.pay } else { 0 }) + game.pictures[id].offer()
 }
+
+fn wealth(game: Game) -> Int { game.cash + game.pictures.sum(picture => picture.offer()) }
 
 fn at_dawn(take game: Game) -> Game {
   while not game.is_dawn() { game.pass_slot() }
@@ -139,5 +142,13 @@ test "after any steps, each figure is what the night brings, less its surprises"
     }
 
     expect total(game) == if booked.is_empty() { none } else { some(sum) }
+    expect sum <= wealth(at_dawn(game)) - wealth(game)
   }
+}
+
+test "the proof's night is one that pays" {
+  var game = known_game()
+  sleep_until(edit game, 4)
+  for _ in 0..5 { planning.add_hour(edit game, saffron) }
+  expect dependable.read_row_and_run(edit game, saffron) == 290 and wealth(game) == 290
 }
