@@ -45,7 +45,23 @@ fn run_to_dawn(edit game: Game) {
   while not game.is_dawn() {
     invariant has_run(start, game)
 
+    spec before = game
+    spec slot = game.slots_passed
     game.pass_slot()
+    prove every id in 0..game.pictures.size {
+      is_booked = start.bookings[slot] == id
+      booked_light(start, id, slot + 1)
+          == booked_light(start, id, slot) + (if is_booked { start.forecast(id, slot) } else { 0 })
+        and booked_minutes(start, id, slot + 1)
+          == booked_minutes(start, id, slot) + (if is_booked { 30 } else { 0 })
+    }
+
+    prove every id in 0..game.pictures.size {
+      game.pictures[id].light - before.pictures[id].light
+          == booked_light(start, id, slot + 1) - booked_light(start, id, slot)
+        and game.pictures[id].minutes - before.pictures[id].minutes
+          == booked_minutes(start, id, slot + 1) - booked_minutes(start, id, slot)
+    }
   }
 }
 

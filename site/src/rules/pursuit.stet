@@ -16,6 +16,9 @@ pub fn by_dawn(game: Game, take star: Supernova) -> Supernova {
 
   spec was = star
   slots = planning.slots_of(game, star.host)
+  prove slots.sum(it => game.forecast(was.host, it))
+    == planning.booked_light(game, was.host, game.bookings.size)
+  prove 30 * slots.size == planning.booked_minutes(game, was.host, game.bookings.size)
   for at, slot in slots {
     invariant star.has_gained(
       was,
