@@ -51,3 +51,80 @@ All of it was on the released page, in Chromium.
   had played on.
 - Sorting the Logbook, saving a picture, overlapping words late in a game on a phone, and the speed of
   a game at night 300.
+
+## 9 January 2027, a second look, at eced2ff
+
+This one looked where the first didn't, mostly at touch screens, dialogs and the keyboard. It found
+four bugs, and none is as bad as the one above, which is still open. No wrong pay or light, no lost
+save and no panic was seen. All are in sky 1, and touch was Chromium's emulation of it.
+
+### Bug 1: scrolling with a finger changes the target, so Fill the night books the wrong one
+
+- **Input.** A new game at 390×844, with touch. Tap Go to the chart, and then the Hare Nebula's name.
+  Put a finger on Smudge 40's bars and slide it 120 px straight down, to scroll. Tap Fill the night.
+- **Right answer.** The Hare Nebula has the night, since it's the only target that was chosen. A
+  scroll isn't a choice, and the same one from Smudge 40's name leaves the nebula on show.
+- **What it did.** The scroll put Smudge 40 on show, and it got all 9 h.
+
+It's the same at 320, 412 and 768 px. On a phone the bars are about two fifths of the chart, and the
+picture is out of sight, so the only sign is that another row is lit. Clear gives the hours back.
+
+### Bug 2: on a touch tablet, + hides the last digit of a figure
+
+- **Input.** At 1024×768, with touch, open the game after 27 nights of `play_greedy_night`, which is
+  the game that takings.tests uses for a figure in the thousands. Tap the Moth Cluster's + twice.
+- **Right answer.** The row reads "+$1,408". README.md says that a figure fits its row.
+- **What it did.** It reads "+$1,40", with the 8 under the + button.
+
+The figure ran 7.5 px under + at each of six touch widths from 600 to 1180 px, which include a phone
+on its side at 844×390. Even the ticket's +$134 runs 2 px under. Both fit at 320 to 390 px, and at
+1366. The bar's total was right.
+
+### Bug 3: a double click on Go outside takes a half hour from one target and gives it to another
+
+- **Input.** A new game at 1366×650, with a mouse. Press Fill the night, open How to play, and double
+  click the middle of Go outside.
+- **Right answer.** The dialog closes, and the Saffron Galaxy still has all 9 h.
+- **What it did.** The second click booked the bar that had been under the button. Smudge 40 got
+  00:30 to 01:00, and the picture. Nothing says that the plan has changed.
+
+It happens where a row lies under the button, as on night 2 at 1100×700, 1280×720 and 1366×768, and
+with a double tap at 1024×768. A double tap on Erase and start over at 390×844 booked a half hour in
+the new sky. No double click on a dialog passed a night, even with Close right over Sleep instead.
+
+### Bug 4: a target that's in the sky is said to be "Below the horizon all night"
+
+- **Input.** A new game. Press Sleep instead seven times, and on night 8 show the Foxglove Galaxy.
+- **Right answer.** Words that are true of it. It's up at dusk, and sets within the first half hour.
+- **What it did.** The chart says "Below the horizon all night", and its panel "Not up tonight", while
+  the sky view shows it, named, with the telescope pointing at it. It's listed so on night 9 too.
+
+This is only wording. It's right that the galaxy can't be booked.
+
+### For the owner to decide
+
+Neither SPEC.md nor README.md rules these out. The first review's list still stands.
+
+- **In a high-contrast theme, the chart has no bars.** With forced colors, only booked half hours
+  show, so there's no seeing when a target is up or its light is good. The σ meters go too.
+- **The keyboard's focus can be hidden under the night's bar.** On night 28 at 1366×650, going back up
+  the chart with Shift+Tab, 21 of 50 stops were wholly covered.
+- **In a short window, two dialogs open scrolled to their foot.** On a first visit at 844×390, How to
+  play has its title and its four pictures out of sight. At 568×320, a Gallery picture opens with
+  over half of it out of sight. Both can be scrolled back.
+- **Large text leaves little of a name on a phone.** With the browser's text at 24 px, at 390 px wide,
+  every smudge's row reads "Smudg…".
+
+### What else was tried
+
+All of it was on the released page, in Chromium.
+
+- About 900 random taps, drags and keys in two other skies, from nights 4, 12, 33 and 120, some with N
+  pressed during a drag. After each, the total was the rows' sum, the savings matched the logbook, and
+  no light or logbook line was lost. Each save loaded again.
+- A tab that was frozen during a night while another played on. It woke to the newer game, and changed
+  nothing. With storage blocked, the page says so and plays on. With the painter's worker missing, a
+  picture still gets its labels.
+- The ticket's case 6 with touch, at ten widths from 320 to 1366 px. Nothing moved.
+- The shortcuts after the focused button goes or is disabled, with Caps Lock, and with Ctrl, Alt or Meta.
+- Every room late in a game, on a small phone, a phone on its side and a tablet. None scrolls sideways.
