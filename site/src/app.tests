@@ -1,6 +1,6 @@
 import json
 import test_tabs { BrowserTab, css, open_blank_tab, open_tab, role, wait }
-import ./helpers { known_game, observe, open_game, press, saved_game, sleep_until }
+import ./helpers { known_game, observe, on_show, open_game, press, saved_game, sleep_until }
 import ./rules/game { Game }
 import ./rules/player { play_greedy_night }
 import ./rules/saves { forged, late_game }
@@ -231,8 +231,6 @@ test "random clicks and reloads break nothing" {
   tab.run_random_steps(60)
   expect saved_game(tab).cash >= 0
 }
-
-fn on_show(tab: BrowserTab) -> Text { tab.texts(css(".stack-panel h2"))[0] }
 
 fn after_greedy_nights(count: Int) -> Game {
   var game = known_game()

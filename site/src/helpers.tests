@@ -1,5 +1,5 @@
 import json
-import test_tabs { BrowserTab, becomes_true, css, open_blank_tab, wait }
+import test_tabs { BoundingBox, BrowserTab, becomes_true, css, open_blank_tab, wait }
 import ./rules/calendar
 import ./rules/game { Game, TargetId }
 import ./rules/planning
@@ -8,8 +8,11 @@ import ./rules/planning
 // 8 September, and has 18 slots from 19:30 to 04:30.
 pub fn known_game() -> Game { Game(1) }
 
-pub fn open_game(game: Game) -> BrowserTab {
-  tab = open_blank_tab()
+pub type Pointer = mouse | finger
+
+pub fn open_game(game: Game, pointer: Pointer = :mouse) -> BrowserTab {
+  tab = open_blank_tab(browser: if pointer == :finger { "touch screen" } else { "tab" })
+  if pointer == :finger { tab.add_touch_screen() }
   tab.store(:local, "observatory", json.encode(game))
   tab.visit("/")
   tab.set_frame_rate(4)
@@ -63,3 +66,41 @@ pub fn run_until(tab: BrowserTab, time: Str) {
 }
 
 pub fn savings(tab: BrowserTab) -> Text { tab.texts(css(".cash"))[0] }
+
+pub fn on_show(tab: BrowserTab) -> Text { tab.texts(css(".stack-panel h2"))[0] }
+
+// Each row that has time booked, as its name and then its hours.
+pub fn booked_rows(tab: BrowserTab) -> List<Text> {
+  tab.texts(css(".target:has(.some) :is(strong, .booked)"))
+}
+
+// A place in the window, whatever comes to be there.
+pub data Spot { x: F64, y: F64 }
+
+pub fn middle(box: BoundingBox) -> Spot {
+  Spot { x: box.x + box.width / 2.0, y: box.y + box.height / 2.0 }
+}
+
+pub fn put_down(tab: BrowserTab, pointer: Pointer, spot: Spot) {
+  y = spot.y - tab.bounding_box(css("html")).y
+  if pointer == :finger {
+    tab.finger_down(css("html"), spot.x, y)
+  } else {
+    tab.point_at(css("html"), spot.x, y)
+    tab.pointer_down()
+  }
+}
+
+pub fn lift(tab: BrowserTab, pointer: Pointer) {
+  if pointer == :finger { tab.finger_up() } else { tab.pointer_up() }
+}
+
+pub fn press_at(tab: BrowserTab, pointer: Pointer, spot: Spot) {
+  put_down(tab, pointer, spot)
+  lift(tab, pointer)
+}
+
+// Scrolls until the middle of something is this far down the window, or as near as the page allows.
+pub fn scroll_until(tab: BrowserTab, target: Str, y: F64) {
+  tab.scroll_by(css(".news"), 0.0, middle(tab.bounding_box(target)).y - y)
+}
