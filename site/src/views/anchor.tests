@@ -1,9 +1,11 @@
 // That the chart stays where it is in the window when it's pressed.
+import random
 import test_tabs { BoundingBox, BrowserTab, css, wait }
 import ../helpers {
   Pointer, booked_rows, known_game, middle, on_show, open_game, press_at, scroll_until, sleep_until,
 }
 import ../rules/game { Game }
+import ../rules/saves { late_game }
 
 with test_tabs
 
@@ -65,4 +67,92 @@ test "on the first night, two taps on a smudge's + give it two hours" {
   scroll_until(tab, "Another hour on Smudge 40", 915.0 - 200.0)
   press_steadily(tab, :finger, "Another hour on Smudge 40", 2)
   expect booked_rows(tab) == ["Smudge 40", "2 h"]
+}
+
+// The chart is below the picture in the first five. The tallest have little or nothing to scroll.
+const windows: List<(Int, Int, Pointer)> = [
+  (320, 568, :finger), (412, 915, :finger), (844, 390, :finger), (820, 1180, :finger),
+  (700, 2000, :mouse), (1024, 768, :finger), (1366, 768, :mouse), (1920, 1080, :mouse),
+]
+
+table Part | selector: Str             | shows_target: Bool {
+  name     | ".name"                   | true
+  bars     | ".strip"                  | true
+  less     | ".stepper > :first-child" | false
+  more     | ".stepper > :last-child"  | true
+}
+
+fn is_in_reach(tab: BrowserTab, target: Str, height: Int) -> Bool {
+  box = tab.bounding_box(target)
+  0.0 <= box.y
+    and box.y + box.height <= F64(height)
+    and not tab.bounding_boxes(css(".news, .controls")).any(cover => cover.overlaps(box))
+}
+
+// Scrolls to the top of the page, to its foot or to somewhere between, and then on to the target.
+fn come_upon(tab: BrowserTab, target: Str, height: Int, edit rng: random.Rng) {
+  scroll_until(tab, target, F64([9_000, -9_000, rng.below(height)][rng.below(3)]))
+  if not is_in_reach(tab, target, height) { scroll_until(tab, target, F64(height) / 2.0) }
+}
+
+test "no press on a row moves any row, in any window, however far it's scrolled" {
+  set_time_limit(480s)
+  (width, height, pointer) = each(windows)
+  var paused = late_game()
+  paused.pass_slot()
+  tab = open_game(each(fourth_night(), paused), pointer: pointer)
+  tab.resize(width, height)
+  var rng = random.new(width)
+  titles = tab.texts(css(".target strong"))
+  for _ in 0..24 {
+    // The first row comes up often, since on the fourth night its panel is the odd one out.
+    row = if rng.chance(0.3) { 0 } else { rng.below(titles.size) }
+    part = Part.all[rng.below(Part.all.size)]
+    target = css(".target:nth-child({row + 2}) {part.selector}")
+    shown = if part.shows_target and not tab.is_disabled(target) {
+      titles[row]
+    } else {
+      on_show(tab)
+    }
+
+    come_upon(tab, target, height, edit rng)
+    press_steadily(tab, pointer, target, 1)
+    expect on_show(tab) == shown
+  }
+}
+
+test "nor does a key on a row, a target that's below the horizon, or one in the sky view" {
+  set_time_limit(240s)
+  (width, height, pointer) = each(windows)
+  var game = known_game()
+  sleep_until(edit game, 8)
+  tab = open_game(game, pointer: pointer)
+  tab.resize(width, height)
+  host = on_show(tab)
+  for target in [css(".absent button:first-of-type"), css(".marker:first-child")] {
+    scroll_until(tab, target, F64(height) / 2.0)
+    press_steadily(tab, pointer, target, 1)
+    expect on_show(tab) != host
+
+    tab.focus("Half hours on {host}")
+    rows = tab.bounding_boxes(css(".target"))
+    tab.press("space")
+    expect is_still(tab, rows) and on_show(tab) == host
+  }
+}
+
+test "nor does the first booking after a damaged save, which takes the notice away" {
+  set_time_limit(240s)
+  (width, height, pointer) = each(windows)
+  tab = open_game(known_game(), pointer: pointer)
+  tab.resize(width, height)
+  for part in [Part.more, Part.bars] {
+    tab.store(:local, "observatory", "damaged")
+    tab.reload()
+    target = css(".target.selected {part.selector}")
+    if not is_in_reach(tab, target, height) { scroll_until(tab, target, F64(height) / 2.0) }
+    expect tab.count(css(".alert")) == 1
+    press_steadily(tab, pointer, target, 1)
+    expect tab.count(css(".alert")) == 0
+  }
 }
