@@ -22,6 +22,8 @@ html.dark {
   font-variant-numeric: tabular-nums;
 }
 
+/* A scroll bar that came or went with a taller picture would move the chart sideways. */
+:root:has(.tonight) { overflow-y: scroll }
 :root:has(:modal) { overflow: hidden }
 
 h1, h2, h3 { font-family: var(--font-heading); font-weight: 500; letter-spacing: 0 }

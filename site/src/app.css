@@ -13,6 +13,7 @@ h1 { margin: 0; font-size: 1.5rem; font-style: italic }
   grid-template-columns: minmax(0, 5fr) minmax(0, 7fr);
   gap: 16px;
   align-items: start;
+  padding-top: var(--headroom);
 }
 
 .picture { position: sticky; top: calc(var(--news-height) + min(0px, 100dvh - 800px)) }
@@ -64,6 +65,12 @@ main :global([role="tabpanel"]) { margin: 0; padding: 0 }
   header :global([role="tablist"]) { order: 1; width: 100%; justify-content: space-around }
   .standing { gap: 12px }
   .standing dd { font-size: 1rem }
-  .tonight { grid-template-columns: minmax(0, 1fr); gap: 10px }
   .picture { position: static }
+
+  .tonight {
+    grid-template-columns: minmax(0, 1fr);
+    gap: calc(10px + var(--headroom));
+    align-content: start;
+    padding-top: 0;
+  }
 }

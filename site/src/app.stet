@@ -9,6 +9,7 @@ import ./keys
 import ./observatory
 import ./rules/game { Game }
 import ./rules/gear { Model }
+import ./views/anchor
 import ./views/controls { Controls }
 import ./views/gallery { Gallery }
 import ./views/guide { Guide }
@@ -145,7 +146,7 @@ view Congratulations(night_number: Int) {
 
 view Tonight() {
   if observatory.game.finishing_night() is some(night) { <Congratulations night_number={night}/> }
-  <div class="tonight">
+  <div class="tonight" style.--headroom="{anchor.headroom}px" style.min-height="{anchor.least_height}px">
     <div class="picture"><Stack game={observatory.game} id={observatory.selected}/></div>
     <div class="panel">
       <Panorama game={observatory.game} minute={observatory.shown_minute}/>

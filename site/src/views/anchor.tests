@@ -156,3 +156,20 @@ test "nor does the first booking after a damaged save, which takes the notice aw
     expect tab.count(css(".alert")) == 0
   }
 }
+
+fn gap_above_sky(tab: BrowserTab) -> F64 {
+  picture = tab.bounding_box(css(".picture"))
+  tab.bounding_box(css(".panorama")).y - picture.y - picture.height
+}
+
+test "room that was added to hold the chart goes with the night, or with the window's width" {
+  set_time_limit(120s)
+  tab = open_game(fourth_night())
+  tab.resize(700, 2000)
+  usual = gap_above_sky(tab)
+  press_steadily(tab, :mouse, "Show Smudge 42", 1)
+  tab.resize(700, 1900)
+  expect gap_above_sky(tab) > usual + 100.0
+  if each(false, true) { tab.click("Sleep instead") } else { tab.resize(720, 1900) }
+  expect gap_above_sky(tab).is_near(usual, 0.05)
+}

@@ -1,12 +1,13 @@
 // The chart of the night, which has a row for each target that rises.
 import icons { Icon }
-import ../observatory { select }
+import ../observatory
 import ../rules/calendar { Night, clock_time }
 import ../rules/game { Game, TargetId }
 import ../rules/moon
 import ../rules/planning
 import ../rules/takings
 import ../words
+import ./anchor
 import ./photo { Photo }
 import ./strip { Strip }
 
@@ -27,7 +28,7 @@ pub view Planner(game: Game) {
         "Below the horizon all night:"
         for id in @absent key id {
           picture = game.pictures[id]
-          <button class="link" on.click={select(id)}>
+          <button class="link" on.click={anchor.show(id)}>
             "{picture.title()} (best in {words.best_month(picture.target)})"
           </button>
         }
@@ -60,7 +61,7 @@ view Row(game: Game, id: TargetId) {
       aria-label="Show {@picture.title()}"
       aria-describedby={if game.is_host(id) { "supernova-mark" } else { none }}
       aria-pressed={observatory.selected == id}
-      on.click={select(id)}
+      on.click={anchor.show(id)}
     >
       <Photo
         target={@picture.target}
@@ -92,7 +93,10 @@ view Row(game: Game, id: TargetId) {
         class="icon small ghost"
         aria-label="An hour less on {@picture.title()}"
         disabled={planning.slots_of(game, id).is_empty()}
-        on.click={observatory.remove_hour(id)}
+        on.click={
+          anchor.hold_chart()
+          observatory.remove_hour(id)
+        }
       >
         <Icon name={icons.minus}/>
       </button>
@@ -109,7 +113,10 @@ view Row(game: Game, id: TargetId) {
         aria-label="Another hour on {@picture.title()}"
         aria-describedby={if @expected is none { none } else { "expected-{id}" }}
         disabled={planning.openings(game, id).is_empty()}
-        on.click={observatory.add_hour(id)}
+        on.click={
+          anchor.hold_chart()
+          observatory.add_hour(id)
+        }
       >
         <Icon name={icons.plus}/>
       </button>

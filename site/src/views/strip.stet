@@ -1,11 +1,12 @@
 // A target's half hours, as bars that are taller where the light is better. Dragging across them
 // books them, or frees them if the drag began on one of the target's own. The keyboard moves along
 // them with the arrows, and books or frees one at a time.
-import ../observatory { select }
+import ../observatory
 import ../rules/calendar { clock_time }
 import ../rules/game { Game, TargetId }
 import ../rules/light
 import ../rules/planning { Sweep }
+import ./anchor
 
 // A drag follows only the pointer that began it, since another may be on the same row.
 data Drag { pointer: Int, slots: Sweep }
@@ -33,9 +34,14 @@ pub view Strip(game: Game, id: TargetId) {
 
   // Turns to this target and half hour, and returns what a press there would do.
   fn pick(slot: Int) -> Sweep {
-    select(id)
+    anchor.show(id)
     move_to(slot)
     Sweep { id, from: slot, to: slot, is_freeing: game.bookings[slot] == id }
+  }
+
+  fn book(slots: Sweep) {
+    anchor.hold_chart()
+    observatory.sweep(slots)
   }
 
   fn move_to(slot: Int) {
@@ -50,7 +56,7 @@ pub view Strip(game: Game, id: TargetId) {
       "ArrowRight" => move_to(@cursor + 1)
       "Home" => move_to(0)
       "End" => move_to(game.bookings.size - 1)
-      " " | "Enter" => if not event.repeat { observatory.sweep(pick(@cursor)) }
+      " " | "Enter" => if not event.repeat { book(pick(@cursor)) }
       else => return
     }
 
@@ -90,7 +96,7 @@ pub view Strip(game: Game, id: TargetId) {
     on.pointerdown={begin(event)}
     on.pointermove={follow(event)}
     on.pointerleave={observatory.preview(none)}
-    on.pointerup={if let_go(event) is some(slots) { observatory.sweep(slots) }}
+    on.pointerup={if let_go(event) is some(slots) { book(slots) }}
     on.pointercancel={_ = let_go(event)}
   >
     for slot, worth in @outlook key slot {
