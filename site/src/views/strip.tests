@@ -1,6 +1,8 @@
 // That a finger on the chart books when it taps or drags, and does nothing when it scrolls.
-import test_tabs { BrowserTab, css }
-import ../helpers { booked_rows, known_game, on_show, open_game }
+import test_tabs { BrowserTab, css, wait }
+import ../helpers {
+  booked_rows, known_game, on_show, open_game, saved_game, scroll_until, sleep_until,
+}
 import ../rules/game { Game }
 
 with test_tabs
@@ -39,4 +41,79 @@ test "a finger that's dragged along the bars books them, and shows their target"
   tab.finger_up()
   expect booked_rows(tab) == ["Hare Nebula", "2 h"] and on_show(tab) == "Hare Nebula"
   expect tab.texts(css(".expected")) == ["+$63 by dawn"]
+}
+
+// The Hare Nebula's row has a −, and bars that are free, its own and another's.
+fn shared_night() -> Game {
+  var game = known_game()
+  for slot in 0..12 { game.book(slot / 6, slot) }
+  game
+}
+
+const hare = "[aria-label='Half hours on Hare Nebula']"
+
+fn is_untouched(tab: BrowserTab) -> Bool {
+  on_show(tab) == "Saffron Galaxy" and saved_game(tab) == shared_night()
+}
+
+test "a scroll changes nothing, wherever on the chart or the sky it begins and however it slants" {
+  set_time_limit(240s)
+  (width, height) = each((390, 844), (1024, 500))
+  tab = open_game(shared_night(), pointer: :finger)
+  tab.resize(width, height)
+  starts: List<Text> = [
+    "Show Hare Nebula",
+    "An hour less on Hare Nebula",
+    "Another hour on Hare Nebula",
+    css("{hare} > :nth-child(3)"),
+    css("{hare} > :nth-child(9)"),
+    css("{hare} > :nth-child(15)"),
+    css(".absent button"),
+    css(".marker:nth-child(2)"),
+  ]
+  for start in starts {
+    scroll_until(tab, start, F64(height) / 2.0)
+    var places = Set<Int>()
+    for (across, down) in [(0.0, -60.0), (20.0, 60.0), (-20.0, -60.0)] {
+      tab.finger_down(start, 8.0, 8.0)
+      expect (start, is_untouched(tab)) == (start, true)
+      tab.finger_move(start, 8.0 + across, 8.0 + down)
+      tab.finger_up()
+      expect (start, is_untouched(tab)) == (start, true)
+      _ = places.add(scrolled(tab).to_int() else panic("a scroll is a number"))
+    }
+
+    expect places.size > 1
+  }
+}
+
+// A test's page stops as the finger lifts, so the event is sent by hand, as a gliding page sends
+// it.
+fn flick(tab: BrowserTab) {
+  tab.finger_down("Show Smudge 40", 8.0, 8.0)
+  tab.cancel_touch()
+  tab.fire_event(css("html"), "scroll")
+}
+
+test "a finger that stops a gliding page changes nothing, and a tap after that books" {
+  set_time_limit(120s)
+  tab = open_chart_on_phone(shared_night())
+  flick(tab)
+  tab.tap(css("{hare} > :nth-child(15)"))
+  expect is_untouched(tab)
+
+  // Some browsers don't say when the page has come to rest.
+  flick(tab)
+  if each(false, true) { tab.fire_event(css("html"), "scrollend") } else { wait(200ms) }
+  tab.tap(css("{hare} > :nth-child(15)"))
+  expect booked_rows(tab)[2..] == ["Hare Nebula", "3½ h"] and on_show(tab) == "Hare Nebula"
+}
+
+test "quick taps along a row all book, though the first has the page scrolled to hold the chart" {
+  set_time_limit(60s)
+  var game = known_game()
+  sleep_until(edit game, 4)
+  tab = open_chart_on_phone(game)
+  for slot in 1..=4 { tab.tap(css("{hare} > :nth-child({slot})")) }
+  expect booked_rows(tab) == ["Hare Nebula", "2 h"]
 }
