@@ -7,12 +7,14 @@ import ../rules/game { Game, TargetId }
 import ../rules/light
 import ../rules/planning { Sweep }
 import ./anchor
+import ./glide
 
 // A drag follows only the pointer that began it, since another may be on the same row.
 data Drag { pointer: Int, slots: Sweep }
 
 pub view Strip(game: Game, id: TargetId) {
   // Nothing is booked until the pointer is let go, since a finger may turn out to be scrolling.
+  // Only a mouse shows the target any sooner.
   var drag: Drag? = none
   live outlook = planning.outlook(game, id)
   live shown = with_drag(game, @drag?.slots)
@@ -32,15 +34,14 @@ pub view Strip(game: Game, id: TargetId) {
     (event.x / event.width * F64(count)).floor().to_int_clamped(0, count - 1)
   }
 
-  // Turns to this target and half hour, and returns what a press there would do.
+  // Turns to this half hour, and returns what a press there would do.
   fn pick(slot: Int) -> Sweep {
-    anchor.show(id)
     move_to(slot)
     Sweep { id, from: slot, to: slot, is_freeing: game.bookings[slot] == id }
   }
 
   fn book(slots: Sweep) {
-    anchor.hold_chart()
+    anchor.show(id)
     observatory.sweep(slots)
   }
 
@@ -66,6 +67,9 @@ pub view Strip(game: Game, id: TargetId) {
   fn begin(event: PointerEvent) {
     if event.button != 0 { return }
     if @drag is some(drag) and drag.pointer != event.id { return }
+    can_scroll = event.touch or event.pen
+    if can_scroll and glide.is_under_way(event.time_stamp) { return }
+    if not can_scroll { anchor.show(id) }
     @drag = Drag { pointer: event.id, slots: pick(slot_at(event)) }
   }
 

@@ -117,3 +117,13 @@ test "quick taps along a row all book, though the first has the page scrolled to
   for slot in 1..=4 { tab.tap(css("{hare} > :nth-child({slot})")) }
   expect booked_rows(tab) == ["Hare Nebula", "2 h"]
 }
+
+test "a tap books at once after a scroll that didn't glide" {
+  set_time_limit(60s)
+  tab = open_chart_on_phone(known_game())
+  tab.finger_down(css(hare), 170.0, 15.0)
+  tab.finger_move(css(hare), 170.0, 135.0)
+  tab.finger_up()
+  tab.tap(css(hare))
+  expect booked_rows(tab) == ["Hare Nebula", "½ h"]
+}
