@@ -82,11 +82,12 @@ pub fn middle(box: BoundingBox) -> Spot {
 }
 
 pub fn put_down(tab: BrowserTab, pointer: Pointer, spot: Spot) {
-  y = spot.y - tab.bounding_box(css("html")).y
+  front = css(if tab.count(css("dialog")) > 0 { "dialog" } else { "html" })
+  corner = tab.bounding_box(front)
   if pointer == :finger {
-    tab.finger_down(css("html"), spot.x, y)
+    tab.finger_down(front, spot.x - corner.x, spot.y - corner.y)
   } else {
-    tab.point_at(css("html"), spot.x, y)
+    tab.point_at(front, spot.x - corner.x, spot.y - corner.y)
     tab.pointer_down()
   }
 }
