@@ -10,14 +10,15 @@ pub var headroom = 0.0
 pub var least_height = 0.0
 
 fn top_of(selector: Str) -> F64 {
-  page.rect(selector)?.y else panic("only a press on tonight's page holds the chart")
+  page.rect(selector)?.y else panic("it's drawn wherever the chart is")
 }
 
 // Call it just before the change.
 pub action hold_chart() {
   skip if running
 
-  before = top_of("#chart")
+  // The Workshop has the sky view without the chart.
+  before = page.rect("#chart")?.y else return
   await next_draw()
   drift = top_of("#chart") - before
   if drift == 0.0 { return }

@@ -173,3 +173,12 @@ test "room that was added to hold the chart goes with the night, or with the win
   if each(false, true) { tab.click("Sleep instead") } else { tab.resize(720, 1900) }
   expect gap_above_sky(tab).is_near(usual, 0.05)
 }
+
+test "a target can be chosen in the Workshop's sky view, where there's no chart to hold" {
+  set_time_limit(60s)
+  tab = open_game(known_game())
+  tab.click("Workshop")
+  tab.click(css(".marker:nth-child(2)"))
+  tab.click("Tonight")
+  expect on_show(tab) == "Hare Nebula"
+}
