@@ -11,6 +11,7 @@ import ./rules/game { Game }
 import ./rules/gear { Model }
 import ./views/anchor
 import ./views/controls { Controls }
+import ./views/dismissal
 import ./views/gallery { Gallery }
 import ./views/guide { Guide }
 import ./views/logbook { Logbook }
@@ -58,6 +59,8 @@ view Page() {
 
   <div
     class="page"
+    on.pointerdown={dismissal.note_press(event)}
+    on.pointerup={dismissal.note_release(event)}
     on.keydown={
       if @room == :tonight and @listener.press(event, keys.commands) is some(key) {
         keys.run(key, event.repeat)
@@ -146,7 +149,11 @@ view Congratulations(night_number: Int) {
 
 view Tonight() {
   if observatory.game.finishing_night() is some(night) { <Congratulations night_number={night}/> }
-  <div class="tonight" style.--headroom="{anchor.headroom}px" style.min-height="{anchor.least_height}px">
+  <div
+    class="tonight"
+    style.--headroom="{anchor.headroom}px"
+    style.min-height="{anchor.least_height}px"
+  >
     <div class="picture"><Stack game={observatory.game} id={observatory.selected}/></div>
     <div class="panel">
       <Panorama game={observatory.game} minute={observatory.shown_minute}/>

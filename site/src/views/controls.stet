@@ -9,7 +9,7 @@ import ../words
 
 // A night can't be had back, so the buttons that pass one wait this many milliseconds after a
 // press. Otherwise they'd take the second half of a double click.
-const double_click_time = 500.0
+pub const double_click_time = 500.0
 
 // This is the event's own time, since on a busy page its handler may run much later.
 var last_press: F64? = none

@@ -40,13 +40,18 @@ test "a double click on Go outside leaves the plan alone, and a later press book
 // All that a press could change.
 fn state_of(tab: BrowserTab) -> (Game, Text) { (saved_game(tab), tab.screen()) }
 
-// The second press strays a little, as a finger's does.
+// A finger strays a little between its taps. A mouse that moved would preview another half hour.
 fn closes_and_no_more(tab: BrowserTab, pointer: Pointer, spot: Spot) {
   press_at(tab, pointer, spot)
   wait(150ms)
   after_one = state_of(tab)
   expect tab.count(css("dialog")) == 0
-  press_at(tab, pointer, Spot { x: spot.x + 2.0, y: spot.y - 2.0 })
+  match pointer {
+    :finger => put_down(tab, pointer, Spot { x: spot.x + 6.0, y: spot.y - 6.0 })
+    :mouse => tab.pointer_down()
+  }
+
+  lift(tab, pointer)
   wait(1s)
   expect state_of(tab) == after_one
 }
@@ -86,7 +91,7 @@ test "so does one outside a dialog, whichever control is behind it" {
   pointer = each(Pointer.all)
   dialog = each(Dialog.guide, Dialog.news, Dialog.closeup)
   tab = open_with_news(pointer)
-  tab.resize(1600, 900)
+  tab.resize(1600, 1100)
   tab.click(dialog.room)
   open_dialog(tab, dialog.opener)
   covered = tab.bounding_box(css("dialog"))
@@ -95,7 +100,7 @@ test "so does one outside a dialog, whichever control is behind it" {
     css(
       "header button, .controls button, .axis + .target :is(button, span:last-child), .wall button"
     )
-  ).filter(box => not box.overlaps(covered) and box.y + box.height < 900.0)
+  ).filter(box => not box.overlaps(covered) and box.y + box.height < 1100.0)
   expect controls.size >= 5
   for control in controls {
     open_dialog(tab, dialog.opener)

@@ -7,6 +7,7 @@ import ../rules/game { Game, TargetId }
 import ../rules/light
 import ../rules/planning { Sweep }
 import ./anchor
+import ./dismissal
 import ./glide
 
 // A drag follows only the pointer that began it, since another may be on the same row.
@@ -65,7 +66,7 @@ pub view Strip(game: Game, id: TargetId) {
   }
 
   fn begin(event: PointerEvent) {
-    if event.button != 0 { return }
+    if event.button != 0 or dismissal.is_second_half(event) { return }
     if @drag is some(drag) and drag.pointer != event.id { return }
     can_scroll = event.touch or event.pen
     if can_scroll and glide.is_under_way(event.time_stamp) { return }
