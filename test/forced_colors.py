@@ -1,5 +1,6 @@
 #!/usr/bin/env python3
 """That the chart can be read in a high-contrast theme, going by the pixels on the screen."""
+import itertools
 import pathlib
 
 from support import browser
@@ -65,9 +66,12 @@ def test_two_hours_on_the_galaxy(tab, scheme):
     expect_drawn(tab, ".strip i", "height")
 
     booked = half_hours(tab, "Saffron Galaxy"), half_hours(tab, "Hare Nebula")
+    bookings = tab.run("() => JSON.parse(localStorage.observatory).bookings")
+    slots = [slot for slot, owner in enumerate(bookings) if owner is not None]
+    assert len(slots) == 4
     for before, after in zip(free, booked):
-        assert [slot for slot in range(18) if differences(before[slot], after[slot])] == [11, 12, 13, 14]
-    for slot in range(11, 15):
+        assert [slot for slot in range(18) if differences(before[slot], after[slot])] == slots
+    for slot in slots:
         assert len(differences(booked[0][slot], booked[1][slot])) >= 100
 
     for button in ["Start observing", "Skip to dawn"]:
@@ -76,6 +80,44 @@ def test_two_hours_on_the_galaxy(tab, scheme):
     expect_drawn(tab, ".meter i:last-child", "width")
 
 
+def test_every_bar_in_every_state(tab):
+    """The states are set by hand, so that each bar is compared with itself in the same place."""
+    cells = ".strip > span:has(i)"
+    looks = {}
+    for state in ["", "mine", "taken", "past", "past mine", "past taken"]:
+        tab.run("(cells, state) => document.querySelectorAll(cells)"
+                ".forEach(it => it.className = state)", cells, state)
+        expect_drawn(tab, ".strip i", "height")
+        looks[state] = tab.luminances(tab.boxes(cells))
+
+    # Once a half hour has gone by, it doesn't matter whether another target had it.
+    for one, other in itertools.combinations(looks, 2):
+        if (one, other) == ("past", "past taken"):
+            continue
+        least = min(len(differences(*pair)) for pair in zip(looks[one], looks[other]))
+        assert least >= 12, f"a half hour that's '{one}' is within {least} pixels of '{other}'"
+
+
+def test_the_moon_and_the_meters(tab):
+    expect_drawn(tab, ".hours .moonlit", "width")
+    lit, dark = (tab.luminances(tab.boxes(f".hours > span{which}"))
+                 for which in [".moonlit", ":not(.moonlit)"])
+    assert all(len(differences(*pair)) >= 30 for pair in itertools.product(lit, dark)) and dark
+
+    tab.click("Another hour on Saffron Galaxy")
+    for part in [".meter", ".meter .planned"]:
+        expect_drawn(tab, part, "width")
+    for button in ["Start observing", "Skip to dawn"]:
+        tab.click(button)
+    expect_drawn(tab, ".meter i:last-child", "width")
+
+
 with browser.open_tab() as tab:
     for scheme in ["light", "dark"]:
         test_two_hours_on_the_galaxy(tab, scheme)
+        for window, test in itertools.product(
+                [(340, 1900), (1366, 900)], [test_every_bar_in_every_state, test_the_moon_and_the_meters]):
+            # On the second night the Moon is nearly full, so some bars are very short.
+            open_game(tab, scheme, *window)
+            tab.click("Sleep instead")
+            test(tab)

@@ -64,8 +64,8 @@ class Tab:
 
     def luminances(self, boxes):
         """What the screen shows in each box, as rows of pixels from 0 for black to 1 for white."""
-        png = self.send("Page.captureScreenshot")["data"]
-        return self.run("""async (png, boxes) => {
+        png = self.send("Page.captureScreenshot", optimizeForSpeed=True)["data"]
+        return json.loads(self.run("""async (png, boxes) => {
             const bytes = Uint8Array.from(atob(png), it => it.charCodeAt(0))
             const screen = await createImageBitmap(new Blob([bytes]))
             const pen = new OffscreenCanvas(screen.width, screen.height).getContext("2d")
@@ -76,9 +76,9 @@ class Tab:
                 0.2126 * linear(data[at]) + 0.7152 * linear(data[at + 1]) + 0.0722 * linear(data[at + 2])
             const span = (from, to) =>
                 Array.from({length: Math.round(to) - Math.round(from)}, (_, at) => Math.round(from) + at)
-            return boxes.map(box => span(box.top, box.bottom)
-                .map(y => span(box.left, box.right).map(x => pixel(4 * (y * screen.width + x)))))
-        }""", png, boxes)
+            return JSON.stringify(boxes.map(box => span(box.top, box.bottom)
+                .map(y => span(box.left, box.right).map(x => pixel(4 * (y * screen.width + x))))))
+        }""", png, boxes))
 
 
 @contextlib.contextmanager
