@@ -77,3 +77,10 @@
   /* A time at dusk is centered as far as the margin allows, which keeps it clear of the next. */
   .hours span:first-child time { translate: -9px 0 }
 }
+
+@media (forced-colors: active) {
+  /* The name that's on show is filled with the theme's own color. */
+  .selected .name * { color: inherit }
+  .hours span { border-bottom: 1px solid CanvasText }
+  .hours .moonlit { background: CanvasText }
+}

@@ -181,3 +181,10 @@ ul, ol { margin: 0; padding: 0; list-style: none }
   .meter { grid-area: 2 / 1 / auto / -1; height: 3px }
   h3 small, .prints li span { display: block; margin: 0 }
 }
+
+/* What's planned is a line through the empty part. */
+@media (forced-colors: active) {
+  .meter { box-sizing: content-box; border: 1px solid CanvasText; border-radius: 0 }
+  .meter i, .confirmed .meter i { background: CanvasText }
+  .meter .planned, .confirmed .meter .planned { inset-block: 33%; background: Highlight }
+}
