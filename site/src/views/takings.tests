@@ -171,10 +171,15 @@ test "nothing moves when the last booked half hour goes by, in a night that's st
   }
 }
 
-test "a figure in the thousands fits between its buttons, and leaves a name the room that it had" {
-  set_time_limit(240s)
+fn night_28() -> Game {
   var game = known_game()
   for _ in 0..27 { play_greedy_night(edit game) }
+  game
+}
+
+test "a figure in the thousands fits between its buttons, and leaves a name the room that it had" {
+  set_time_limit(240s)
+  var game = night_28()
   planning.fill_night(edit game, 16)
   tab = open_game(game)
   expect figures(tab)[1..] == ["+$1,408"] and total(tab) == ["Expect $1,408 by dawn"]
@@ -186,6 +191,29 @@ test "a figure in the thousands fits between its buttons, and leaves a name the 
     expect parts.all(part => parts.count(other => other.overlaps(part)) == 1)
     expect tab.bounding_boxes(css(".target strong")).all(name => name.width >= room)
     expect ["html", ".controls p"].all(part => not tab.overflows_horizontally(css(part)))
+  }
+}
+
+// How far a booked row's hours and figure keep from the nearer of its − and +.
+fn clearance(tab: BrowserTab) -> F64 {
+  [less, hours, figure, more] = tab.bounding_boxes(
+    css(".stepper:has(.expected) :is(button, .booked, .expected)")
+  ) else panic("just one row should be booked")
+  min(
+    min(hours.x, figure.x) - (less.x + less.width),
+    more.x - max(hours.x + hours.width, figure.x + figure.width),
+  )
+}
+
+test "on a tablet, a figure in the thousands is clear of − and +" {
+  set_time_limit(240s)
+  tab = open_game(night_28(), pointer: :finger)
+  tab.resize(1024, 768)
+  for _ in 0..2 { tab.tap("Another hour on Moth Cluster") }
+  expect figures(tab) == ["Moth Cluster", "+$1,408"]
+  for (width, height) in [(1024, 768), (600, 900), (844, 390), (1180, 820)] {
+    tab.resize(width, height)
+    expect clearance(tab) >= 2.0
   }
 }
 
