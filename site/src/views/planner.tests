@@ -1,6 +1,6 @@
 import json
 import test_tabs { BrowserTab, css }
-import ../helpers { known_game, open_game, saved_game }
+import ../helpers { Pointer, known_game, open_game, saved_game }
 import ../rules/saves { late_game }
 
 with test_tabs
@@ -192,7 +192,7 @@ test "with better gear, a bar is still a share of the best that the gear can do"
 
 test "the chart's times stand apart and stay on it, however long the night or narrow the window" {
   set_time_limit(240s)
-  tab = open_game(known_game())
+  tab = open_game(known_game(), pointer: each(Pointer.all))
   var game = known_game()
   for hours in [9, 10, 11, 12, 8, 7, 5, 6] {
     while game.night.dark_minutes() != hours * 60 { game.begin_next_night() }

@@ -2,11 +2,13 @@
 import json
 import test_tabs { BoundingBox, BrowserTab, becomes_true, css, open_tab }
 import ../helpers {
-  add_hours, known_game, observe, open_game, press, run_to_dawn, run_until, savings, sleep_until,
+  Pointer, add_hours, known_game, observe, open_game, press, run_to_dawn, run_until, savings,
+  sleep_until,
 }
 import ../rules/game { Game }
 import ../rules/planning
 import ../rules/player { play_greedy_night }
+import ../rules/target { Edition }
 
 with test_tabs
 
@@ -214,6 +216,60 @@ test "on a tablet, a figure in the thousands is clear of − and +" {
   for (width, height) in [(1024, 768), (600, 900), (844, 390), (1180, 820)] {
     tab.resize(width, height)
     expect clearance(tab) >= 2.0
+  }
+}
+
+// The room that a name had before the figures were made to fit a touch screen.
+fn room_for_name(chart_width: F64) -> F64 {
+  if chart_width < 540.0 {
+    chart_width - 210.4
+  } else if chart_width < 700.0 {
+    124.3
+  } else {
+    150.0
+  }
+}
+
+// These are either side of each change in the chart's layout, and in the page's.
+const turning_widths = [320, 390, 557, 558, 680, 959, 960, 980, 982, 1255, 1256, 1366, 1920]
+
+test "with a finger or a mouse, at any width, the longest figure and hours have room" {
+  set_time_limit(240s)
+  pointer = each(Pointer.all)
+  var game = night_28()
+  planning.fill_night(edit game, 16)
+  tab = open_game(game, pointer: pointer)
+  expect figures(tab)[1..] == ["+$1,408"]
+  for width in turning_widths {
+    tab.resize(width, 800)
+    expect (width, clearance(tab) >= 2.0) == (width, true)
+    expect not tab.overflows_horizontally(css("html"))
+    side = if pointer == :finger { 36.0 } else { 26.0 }
+    expect tab.bounding_boxes(css(".stepper button")).all(it => min(it.width, it.height) >= side)
+    room = room_for_name(tab.bounding_box(css(".planner")).width)
+    expect tab.bounding_boxes(css(".target strong")).all(name => name.width >= room)
+  }
+
+  // Digits are all one width, and no night's hours are written longer than these.
+  var long = known_game()
+  while long.night.dark_minutes() < 12 * 60 { long.begin_next_night() }
+  id = planning.rows(long).max_by(it => planning.openings(long, it).size) else panic("none is up")
+  for slot in planning.openings(long, id)[..21] { long.book(id, slot) }
+  tab.store(:local, "observatory", json.encode(long))
+  expect tab.texts(css(".booked.some")) == ["10½ h"]
+  for width in turning_widths {
+    tab.resize(width, 800)
+    expect (width, clearance(tab) >= 2.0) == (width, true)
+  }
+}
+
+// All that a target could ever pay is more than it can on any one night.
+test "no sky has a figure with more than four digits" (seed: u32) {
+  for picture in Game(seed).pictures {
+    target = picture.target
+    supernova = (150 + 75) * target.rarity / 100
+    prints = Edition.all.sum(it => target.price(it))
+    expect target.features.sum(it => target.bounty(it)) + prints + supernova < 10_000
   }
 }
 
