@@ -2,7 +2,7 @@
 
 .line {
   display: grid;
-  grid-template-columns: 13rem minmax(0, 1fr) 7.4rem;
+  grid-template-columns: 13rem minmax(0, 1fr) var(--stepper, 7.4rem);
   gap: 10px;
   align-items: center;
   padding: 3px 12px;
@@ -64,18 +64,38 @@
 .absent button { color: inherit; font-size: inherit }
 
 @container (width < 700px) {
-  .line { grid-template-columns: 11.4rem minmax(0, 1fr) 6.4rem; gap: 6px }
+  .line { grid-template-columns: 11.4rem minmax(0, 1fr) var(--stepper, 6.4rem); gap: 6px }
 }
 
 /* On a narrow screen each strip gets a line of its own, so that a finger can hit a half hour. */
 @container (width < 540px) {
-  .line { grid-template-columns: minmax(0, 1fr) 7.4rem; gap: 4px 10px; padding-block: 6px }
+  .line {
+    grid-template-columns: minmax(0, 1fr) var(--stepper, 7.4rem);
+    gap: 4px 10px;
+    padding-block: 6px;
+  }
+
   .line > :global(:nth-child(2)) { grid-area: 2 / 1 / auto / -1 }
   .moon-name { text-align: start }
   .hours { padding-top: 18px }
 
   /* A time at dusk is centered as far as the margin allows, which keeps it clear of the next. */
   .hours span:first-child time { translate: -9px 0 }
+}
+
+/* A touch screen's buttons are larger, and the figure between them needs the same room. That comes
+   from the bars, or on a narrow screen from the gap beside the name, and never from a name. */
+@media (pointer: coarse) {
+  .line { --stepper: 7.8rem }
+
+  @container (width < 540px) {
+    .line { column-gap: calc(10px - 0.4rem) }
+  }
+
+  /* This is where the bars are shortest, so the times would run together. */
+  @container (540px <= width < 565px) {
+    .hours time { font-size: 0.68rem }
+  }
 }
 
 @media (forced-colors: active) {
