@@ -2,7 +2,8 @@
 // browser sends no click for that touch, but a handler of pointers has to ask here.
 import browser
 
-// A page that hasn't moved for this many milliseconds is at rest, whether or not the browser says so.
+// A page that hasn't moved for this many milliseconds is at rest, whether or not the browser says
+// so.
 const resting_time = 150.0
 
 // Whether the browser took the last touch, to scroll with. Any other scroll isn't a glide.
