@@ -1,6 +1,7 @@
 // A dialog goes at the first half of a double click, which would leave the second to whatever was
 // behind it. This keeps that click from every control, whichever dialog it was. A handler that acts
-// on a pointer, without waiting for its click, has to ask `is_second_half`.
+// on a pointer, without waiting for its click, has to ask `is_second_half`. Stet drops some double
+// presses by itself, but not those, nor a click after one outside a dialog.
 import browser
 import page
 import ./controls { double_click_time }
