@@ -1,9 +1,9 @@
 import json
 import test_tabs { BrowserTab, css, open_blank_tab, open_tab, role, wait }
-import ./helpers { known_game, observe, on_show, open_game, press, saved_game, sleep_until }
+import ./helpers { on_show, open_game, press, saved_game }
 import ./rules/game { Game }
-import ./rules/player { play_greedy_night }
-import ./rules/saves { forged, late_game }
+import ./rules/games { after_greedy_nights, forged, known_game, late_game }
+import ./rules/player { observe, play_greedy_night, sleep_until }
 
 with test_tabs
 
@@ -230,12 +230,6 @@ test "random clicks and reloads break nothing" {
   tab = open_game(known_game())
   tab.run_random_steps(60)
   expect saved_game(tab).cash >= 0
-}
-
-fn after_greedy_nights(count: Int) -> Game {
-  var game = known_game()
-  for _ in 0..count { play_greedy_night(edit game) }
-  game
 }
 
 test "the page opens on the next booked target, or else on the chart's first row" {

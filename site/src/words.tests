@@ -1,4 +1,4 @@
-import ./rules/player { play_greedy_night }
+import ./rules/player { finish_night, play_greedy_night }
 
 test "over a whole game, each tip and the ending are announced once" {
   set_time_limit(120s)
@@ -27,7 +27,7 @@ test "the news names and totals only what's new" {
   for slot in 0..18 { game.book(0, slot) }
   while game.discovery_count() == 0 { game.pass_slot() }
   before = copy game
-  while not game.is_dawn() { game.pass_slot() }
+  finish_night(edit game)
   expect news(before, game) == [
     "Saffron Galaxy: spiral arms, dust lanes, newborn stars confirmed. +$160",
     "The astronomy club tips you off about Smudge 49.",

@@ -1,13 +1,10 @@
+import ./player { finish_night, observe }
+
 // In every sky the first target is a bright spiral that's up for most of the first night.
 const spiral = 0
 
 // The fourth belongs to the spring, and is near the Sun in September.
 const out_of_season = 3
-
-fn observe_all_night(edit game: Game, id: TargetId) {
-  for slot in 0..game.bookings.size { game.book(id, slot) }
-  while not game.is_dawn() { game.pass_slot() }
-}
 
 test "a slot has one owner, and booking it again hands it over" {
   var game = Game(1)
@@ -39,12 +36,12 @@ test "a slot that has been used can't be released" {
 
 test "a night on the spiral pays for its first features, and another doesn't pay for them again" {
   var game = Game(1)
-  observe_all_night(edit game, spiral)
+  observe(edit game, spiral)
 
   // Its rarity is 104 percent, of bounties of 10, 35, 50 and 70.
   expect game.logbook.map(it => it.pay) == [10, 36, 52, 72] and game.cash == 170
   game.begin_next_night()
-  observe_all_night(edit game, spiral)
+  observe(edit game, spiral)
   expect game.logbook.count(it => it.event == :confirmed(:arms)) == 1
 }
 
@@ -54,7 +51,7 @@ test "a night that's abandoned keeps its light, and leaves no booking for the ne
   for _ in 0..4 { game.pass_slot() }
   game.begin_next_night()
   expect game.booked_minutes() == 0 and game.slots_passed == 0 and game.night_number == 2
-  while not game.is_dawn() { game.pass_slot() }
+  finish_night(edit game)
   expect game.pictures[spiral].minutes == 120
 }
 
@@ -70,7 +67,7 @@ test "an upgrade is bought once, keeps the pictures, and collects more from then
   var game = Game(1)
   game.buy(:mirror_20)
   expect game.gear == Gear {}
-  observe_all_night(edit game, spiral)
+  observe(edit game, spiral)
   before = copy game
   for _ in 0..2 { game.buy(:mirror_20) }
   expect game.cash == 20 and game.pictures == before.pictures
@@ -87,7 +84,7 @@ test "whatever is done, the logbook accounts for the money, and a save reads bac
   for move in moves {
     match move {
       :book(id, slot) => game.book(id % 8, slot % 24)
-      :all_night(id) => observe_all_night(edit game, id % 8)
+      :all_night(id) => observe(edit game, id % 8)
       :release(slot) => game.release(slot % 24)
       :pass => game.pass_slot()
       :sell(id) => game.sell_prints(id % 8)
@@ -104,7 +101,7 @@ test "whatever is done, the logbook accounts for the money, and a save reads bac
 
 test "a save whose cash or gear has been tampered with is refused" {
   var game = Game(1)
-  observe_all_night(edit game, spiral)
+  observe(edit game, spiral)
   saved = json.encode(game)
   expect saved.contains(`"cash":170`)
   expect json.try_decode<Game>(saved.replace(`"cash":170`, `"cash":999`)) is none

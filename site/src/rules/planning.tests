@@ -1,6 +1,5 @@
-import ../helpers { observe }
 import ./gear { Model }
-import ./player { play_greedy_night }
+import ./player { finish_night, observe, play_greedy_night }
 
 test "an hour is added where the target is highest, and taken from where it's lowest" {
   var game = Game(1)
@@ -29,7 +28,7 @@ test "the light that's promised by dawn is the light that arrives" (seed: u32, h
   for id in hours { add_hour(edit game, id % 7) }
   for _ in 0..5 { game.pass_slot() }
   promised = List.filled_by(18, id => light_by_dawn(game, id))
-  while not game.is_dawn() { game.pass_slot() }
+  finish_night(edit game)
   expect game.pictures.map(picture => picture.light) == promised
 }
 

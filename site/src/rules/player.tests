@@ -1,7 +1,29 @@
-// A simulated player, for tests that need a game that's well under way.
+// Ways for a test to play a game without the page, from one night's booking to a simulated player.
 import ./game { Game, TargetId }
 import ./gear { Model }
+import ./planning
 import ./target { Edition }
+
+pub fn finish_night(edit game: Game) {
+  while not game.is_dawn() { game.pass_slot() }
+}
+
+// Gives a target some of tonight's slots, and lets the night run to dawn.
+pub fn observe(edit game: Game, id: TargetId, from: Int = 0, to: Int = 24) {
+  for slot in from..to { game.book(id, slot) }
+  finish_night(edit game)
+}
+
+// Presses + on the supernova's host some times, and lets the night run to dawn.
+pub fn chase(edit game: Game, hours: Int) {
+  host = game.shining()?.host else panic("no supernova is shining")
+  for _ in 0..hours { planning.add_hour(edit game, host) }
+  finish_night(edit game)
+}
+
+pub fn sleep_until(edit game: Game, night_number: Int) {
+  while game.night_number < night_number { game.begin_next_night() }
+}
 
 // What a slot is worth to a player who goes for whatever will pay soonest.
 fn promise_of(game: Game, id: TargetId, slot: Int) -> F64 {

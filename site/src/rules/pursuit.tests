@@ -1,4 +1,5 @@
-import ../helpers { chase, sleep_until }
+import ./games { after_chasing }
+import ./player { chase, finish_night, sleep_until }
 
 fn shining(game: Game) -> Supernova { game.shining() else panic("no supernova is shining") }
 
@@ -23,7 +24,7 @@ fn Situation.game(self) -> Game {
 test "what's promised by dawn is what arrives" (situation: Situation) {
   var game = situation.game()
   promised = by_dawn(game, shining(game))
-  while not game.is_dawn() { game.pass_slot() }
+  finish_night(edit game)
   expect shining(game) == promised
 }
 
@@ -35,7 +36,7 @@ fn is_caught_by(take game: Game, count: Int) -> Bool {
     if at < count { game.book(host, slot) }
   }
 
-  while not game.is_dawn() { game.pass_slot() }
+  finish_night(edit game)
   shining(game).is_caught()
 }
 
@@ -65,13 +66,7 @@ test "the light curve is open just if giving it every half hour would earn it" (
 }
 
 test "a light curve that has its hours is lost only when no gear could make the catch" {
-  var game = Game(1)
-  for (night, hours) in [(4, 1), (5, 1)] {
-    sleep_until(edit game, night)
-    chase(edit game, hours)
-  }
-
-  game.begin_next_night()
+  var game = after_chasing([1, 1])
   expect curve_chance(game, shining(game)) == :with_better_gear
   chase(edit game, 1)
   expect curve_chance(game, shining(game)) == :lost

@@ -1,33 +1,14 @@
 // What a saved game has to hold, if it's to be read.
 import json
-import ../helpers { chase, sleep_until }
 import ./game { Game }
-import ./player { play_greedy_night }
-
-// The first version of the page saved this, in the middle of a night. Never make it afresh.
-const night_25: [u8] = embed "golden/night_25.json"
-
-fn old_save() -> Text { night_25.utf8_lossy().trim() }
-
-// It has the 45 cm mirror, the best camera and the best site, and three half hours have gone by.
-pub fn late_game() -> Game { forged([]) else panic("the old save was refused") }
-
-// The old save, with some of its text replaced.
-pub fn forged(changes: [(Str, Str)]) -> Game? {
-  var text = old_save()
-  for (before, after) in changes {
-    if text.split_text(before).size != 2 { panic("{before} isn't in the save just once") }
-    text = text.replace(before, after)
-  }
-
-  json.try_decode<Game>(text)
-}
+import ./games { after_chasing, forged, late_game, old_save }
+import ./player { chase, finish_night, play_greedy_night, sleep_until }
 
 test "a game that the first version saved is read whole, and plays on" {
   var game = late_game()
   expect json.encode(game).replace(`,"supernovae":[]`, "") == old_save()
   expect (game.night_number, game.cash, game.discovery_count()) == (25, 3_383, 57)
-  while not game.is_dawn() { game.pass_slot() }
+  finish_night(edit game)
   expect json.try_decode<Game>(json.encode(game)) == game
 }
 
@@ -129,7 +110,7 @@ test "whichever number of a save is damaged, it's refused or else can be played 
   text = old_save()
   for (start, end) in numbers_in(text) {
     var game = json.try_decode<Game>(text[..start] + damage + text[end..]) else continue
-    while not game.is_dawn() { game.pass_slot() }
+    finish_night(edit game)
     for picture in game.pictures {
       expect picture.is_confirmed(:body) == (picture.sigma_tenths(:body) >= 50)
     }
@@ -151,18 +132,6 @@ test "a game that's really played is never refused, on any night up to its end a
   expect game.finishing_night() is not none
 }
 
-// On night 7 of the first sky, after the first supernova has paid for its catch and its curve.
-fn after_a_supernova() -> Game {
-  var game = Game(1)
-  for (night, hours) in [(4, 5), (5, 1), (6, 1)] {
-    sleep_until(edit game, night)
-    chase(edit game, hours)
-  }
-
-  game.begin_next_night()
-  game
-}
-
 const curve = `{"night_number":6,"id":0,"event":{"supernova":[0,"light_curve"]},"pay":78}`
 
 test "a save is refused if a supernova paid twice, too late, or for what it didn't earn" {
@@ -177,18 +146,16 @@ test "a save is refused if a supernova paid twice, too late, or for what it didn
     (`"first_night":4`, `"first_night":8`),
     (`"host":0,"rarity":104`, `"host":18,"rarity":104`),
   )
-  text = json.encode(after_a_supernova())
+
+  // The first supernova has paid for its catch and its curve.
+  text = json.encode(after_chasing([5, 1, 1]))
   expect text.contains(before) and json.try_decode<Game>(text) is not none
   expect json.try_decode<Game>(text.replace(before, after)) is none
 }
 
 test "whichever number of a supernova is damaged, the save is refused or else can be played" {
   damage = each("0", "-1", "1e308", "72057594037927936")
-  var game = Game(1)
-  sleep_until(edit game, 4)
-  chase(edit game, 3)
-  game.begin_next_night()
-  text = json.encode(game)
+  text = json.encode(after_chasing([3]))
   for (start, end) in numbers_in(text) {
     if not text[..start].contains("supernovae") { continue }
     var damaged = json.try_decode<Game>(text[..start] + damage + text[end..]) else continue

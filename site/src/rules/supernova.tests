@@ -1,11 +1,10 @@
-import ../helpers { chase, observe, sleep_until }
 import ./calendar
 import ./catchable
 import ./game { Game }
+import ./games { after_chasing, finished_game, forged, late_game }
 import ./gear { Model }
 import ./planning
-import ./player { play_greedy_night }
-import ./saves { forged, late_game }
+import ./player { chase, observe, play_greedy_night, sleep_until }
 
 fn hosts(game: Game) -> List<Text> {
   game.supernovae.map(star => game.pictures[star.host].title())
@@ -75,8 +74,7 @@ test "if no target qualifies, there's no supernova" {
 
 test "stars go on exploding after the survey is complete" {
   set_time_limit(120s)
-  var game = Game(1)
-  while game.finishing_night() is none { play_greedy_night(edit game) }
+  var game = finished_game()
   before = game.supernovae.size
   sleep_until(edit game, game.night_number + 12)
   expect game.supernovae.size == before + 3
@@ -163,10 +161,7 @@ test "the catch pays at 5 sigma, and is no discovery, and the curve pays with it
 }
 
 test "a night that's slept through, or has half an hour, loses the light curve" {
-  var game = Game(1)
-  sleep_until(edit game, 4)
-  chase(edit game, 5)
-  game.begin_next_night()
+  var game = after_chasing([5])
   observe(edit game, 0, from: 10, to: each(10, 11))
   game.begin_next_night()
   chase(edit game, 1)

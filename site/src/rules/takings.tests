@@ -1,8 +1,7 @@
-import ../helpers { known_game, observe, sleep_until }
 import ./dependable
+import ./games { after_greedy_nights, forged, known_game, late_game }
 import ./gear { Model }
-import ./player { play_greedy_night }
-import ./saves { forged, late_game }
+import ./player { finish_night, observe, play_greedy_night, sleep_until }
 
 const saffron = 0
 
@@ -49,7 +48,7 @@ fn brought_in(game: Game, id: TargetId) -> Int {
 fn wealth(game: Game) -> Int { game.cash + game.pictures.sum(picture => picture.offer()) }
 
 fn at_dawn(take game: Game) -> Game {
-  while not game.is_dawn() { game.pass_slot() }
+  finish_night(edit game)
   game
 }
 
@@ -64,8 +63,7 @@ test "an unidentified smudge promises only its main body, however much more will
 }
 
 test "a feature that's still hiding in the noise isn't promised" {
-  var game = known_game()
-  for _ in 0..21 { play_greedy_night(edit game) }
+  var game = after_greedy_nights(21)
   planning.fill_night(edit game, 14)
   expect game.pictures[14].title() == "Fiddle Galaxy" and of_row(game, 14) == 29
   expect brought_in(at_dawn(game), 14) - brought_in(game, 14) == 446

@@ -1,20 +1,12 @@
-// That the chart stays where it is in the window when it's pressed.
+// That the chart stays where it is in the window when it's pressed. Most of these begin on night 4,
+// when a supernova makes the Saffron Galaxy's panel much taller than any other.
 import random
 import test_tabs { BoundingBox, BrowserTab, css, wait }
-import ../helpers {
-  Pointer, booked_rows, known_game, middle, on_show, open_game, press_at, scroll_until, sleep_until,
-}
-import ../rules/game { Game }
-import ../rules/saves { late_game }
+import ../helpers { Pointer, booked_rows, middle, on_show, open_game, press_at, scroll_until }
+import ../rules/games { after_chasing, known_game, late_game }
+import ../rules/player { sleep_until }
 
 with test_tabs
-
-// The Saffron Galaxy has a supernova, so its panel is much taller than any other.
-fn fourth_night() -> Game {
-  var game = known_game()
-  sleep_until(edit game, 4)
-  game
-}
 
 // The rows are laid out in 64ths of a pixel, which adding a scroll to them may round.
 fn is_still(tab: BrowserTab, before: [BoundingBox]) -> Bool {
@@ -38,7 +30,7 @@ fn press_steadily(tab: BrowserTab, pointer: Pointer, target: Str, times: Int) {
 
 test "at the foot of the page, three clicks on a + all go to its own target" {
   set_time_limit(60s)
-  tab = open_game(fourth_night())
+  tab = open_game(after_chasing([]))
   tab.resize(1366, 768)
   scroll_until(tab, css(".outlook"), 0.0)
   press_steadily(tab, :mouse, "Another hour on Smudge 42", 3)
@@ -52,7 +44,7 @@ test "on a phone, taps on a row's +, name or bars show its target and move no ro
     ("Show Hare Nebula", 1, "0 h"),
     ("Half hours on Hare Nebula", 1, "½ h"),
   )
-  tab = open_game(fourth_night(), pointer: :finger)
+  tab = open_game(after_chasing([]), pointer: :finger)
   tab.resize(390, 844)
   scroll_until(tab, "Another hour on Hare Nebula", 844.0 - 200.0)
   press_steadily(tab, :finger, css("[aria-label='{part}']"), times)
@@ -100,7 +92,7 @@ test "no press on a row moves any row, in any window, however far it's scrolled"
   (width, height, pointer) = each(windows)
   var paused = late_game()
   paused.pass_slot()
-  tab = open_game(each(fourth_night(), paused), pointer: pointer)
+  tab = open_game(each(after_chasing([]), paused), pointer: pointer)
   tab.resize(width, height)
   var rng = random.new(width)
   titles = tab.texts(css(".target strong"))
@@ -164,7 +156,7 @@ fn gap_above_sky(tab: BrowserTab) -> F64 {
 
 test "room that was added to hold the chart goes with the night, or with the window's width" {
   set_time_limit(120s)
-  tab = open_game(fourth_night())
+  tab = open_game(after_chasing([]))
   tab.resize(700, 2000)
   usual = gap_above_sky(tab)
   press_steadily(tab, :mouse, "Show Smudge 42", 1)

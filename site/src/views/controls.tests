@@ -1,7 +1,8 @@
 import json
 import test_tabs { BrowserTab, becomes_true, css, open_tab, wait }
-import ../helpers { known_game, observe, open_game, saved_game }
-import ../rules/saves { late_game }
+import ../helpers { open_game, saved_game }
+import ../rules/games { known_game, late_game }
+import ../rules/player { observe }
 
 with test_tabs
 

@@ -1,10 +1,11 @@
 // That a double click which closes a dialog does nothing to the page behind it.
 import test_tabs { BrowserTab, css, wait }
 import ../helpers {
-  Pointer, Spot, booked_rows, known_game, lift, middle, on_show, open_game, press_at, put_down,
-  run_to_dawn, saved_game,
+  Pointer, Spot, booked_rows, lift, middle, on_show, open_game, press_at, put_down, run_to_dawn,
+  saved_game,
 }
 import ../rules/game { Game }
+import ../rules/games { known_game }
 
 with test_tabs
 

@@ -1,5 +1,7 @@
 import test_tabs { css, wait }
-import ../helpers { known_game, observe, open_game }
+import ../helpers { open_game }
+import ../rules/games { known_game }
+import ../rules/player { observe }
 
 with test_tabs
 

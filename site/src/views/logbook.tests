@@ -1,6 +1,7 @@
 import test_tabs { css }
-import ../helpers { known_game, observe, open_game }
-import ../rules/saves { late_game }
+import ../helpers { open_game }
+import ../rules/games { known_game, late_game }
+import ../rules/player { observe }
 
 with test_tabs
 

@@ -1,7 +1,8 @@
 import json
 import test_tabs { BoundingBox, BrowserTab, css, open_tab, role, wait }
-import ../helpers { known_game, open_game }
+import ../helpers { open_game }
 import ../rules/game { Game }
+import ../rules/games { known_game }
 
 with test_tabs
 

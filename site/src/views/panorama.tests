@@ -1,9 +1,10 @@
 import json
 import test_tabs { BrowserTab, css, role }
-import ../helpers { known_game, open_game, press, sleep_until }
+import ../helpers { open_game, press }
 import ../rules/game { Game }
+import ../rules/games { known_game, late_game }
 import ../rules/moon
-import ../rules/saves { late_game }
+import ../rules/player { sleep_until }
 import ../rules/sky { Place }
 import ../rules/target { Target }
 

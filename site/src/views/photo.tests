@@ -1,10 +1,10 @@
 import json
 import test_tabs { BrowserTab, becomes_true, css, wait }
-import ../helpers { chase, known_game, observe, open_game, saved_game, sleep_until }
+import ../helpers { open_game, saved_game }
 import ../rules/game { Game }
+import ../rules/games { after_chasing, finished_game, forged, known_game, late_game }
 import ../rules/gear { Model }
-import ../rules/player { play_greedy_night }
-import ../rules/saves { forged, late_game }
+import ../rules/player { chase, observe, sleep_until }
 
 with test_tabs
 
@@ -111,8 +111,7 @@ fn shows_own_picture(tab: BrowserTab, game: Game, id: Int) -> Bool {
 // About one sky in 28 million gives two of its targets the same seed, and this is the first.
 test "a spiral and a barred spiral that drew the same seed each have their own picture" {
   set_time_limit(180s)
-  var game = Game(65_370_652)
-  while game.finishing_night() is none { play_greedy_night(edit game) }
+  game = finished_game(seed: 65_370_652)
   expect game.pictures[8].target.seed == game.pictures[9].target.seed
   tab = open_game(game)
   tab.click("Gallery")
@@ -173,9 +172,7 @@ test "a supernova comes out as its own sigma grows, however clear its host alrea
 test "after it fades, a catch is still in every picture of its host, and a miss is in none" {
   set_time_limit(180s)
   (hours, is_caught) = each((5, true), (4, false))
-  var game = known_game()
-  sleep_until(edit game, 4)
-  chase(edit game, hours)
+  var game = after_chasing([hours])
   sleep_until(edit game, 7)
   tab = open_game(game)
   wait(1s)

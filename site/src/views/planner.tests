@@ -1,7 +1,7 @@
 import json
 import test_tabs { BrowserTab, css }
-import ../helpers { Pointer, known_game, open_game, saved_game }
-import ../rules/saves { late_game }
+import ../helpers { Pointer, open_game, saved_game }
+import ../rules/games { known_game, late_game }
 
 with test_tabs
 

@@ -1,6 +1,7 @@
 import test_tabs { BoundingBox, BrowserTab, css, wait }
-import ../helpers { known_game, observe, open_game, saved_game }
-import ../rules/player { play_greedy_night }
+import ../helpers { open_game, saved_game }
+import ../rules/games { finished_game, known_game }
+import ../rules/player { observe }
 
 with test_tabs
 
@@ -137,12 +138,6 @@ test "the circle for the newborn stars is round the pink clouds where they are" 
   }
 
   expect reddest > 60
-}
-
-fn finished_game() -> Game {
-  var game = known_game()
-  while game.finishing_night() is none { play_greedy_night(edit game) }
-  game
 }
 
 fn overlap(one: BoundingBox, other: BoundingBox) -> Bool {

@@ -1,9 +1,8 @@
 // That a finger on the chart books when it taps or drags, and does nothing when it scrolls.
 import test_tabs { BrowserTab, css, wait }
-import ../helpers {
-  booked_rows, known_game, on_show, open_game, saved_game, scroll_until, sleep_until,
-}
+import ../helpers { booked_rows, on_show, open_game, saved_game, scroll_until }
 import ../rules/game { Game }
+import ../rules/games { after_chasing, known_game }
 
 with test_tabs
 
@@ -111,9 +110,7 @@ test "a finger that stops a gliding page changes nothing, and a tap after that b
 
 test "quick taps along a row all book, though the first has the page scrolled to hold the chart" {
   set_time_limit(60s)
-  var game = known_game()
-  sleep_until(edit game, 4)
-  tab = open_chart_on_phone(game)
+  tab = open_chart_on_phone(after_chasing([]))
   for slot in 1..=4 { tab.tap(css("{hare} > :nth-child({slot})")) }
   expect booked_rows(tab) == ["Hare Nebula", "2 h"]
 }

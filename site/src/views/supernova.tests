@@ -1,27 +1,12 @@
 // A supernova from dusk to fading, as the player meets it all over the page.
 import test_tabs { BrowserTab, css, open_tab, role, wait }
-import ../helpers {
-  add_hours, chase, known_game, observe, open_game, press, run_to_dawn, run_until, savings,
-  sleep_until,
-}
+import ../helpers { add_hours, open_game, press, run_to_dawn, run_until, savings }
 import ../rules/game { Game }
+import ../rules/games { after_chasing, finished_game, known_game, late_game }
 import ../rules/planning
-import ../rules/player { play_greedy_night }
-import ../rules/saves { late_game }
+import ../rules/player { chase, observe, sleep_until }
 
 with test_tabs
-
-// The first sky at some dusk, with so many hours given to its first supernova on each night before.
-fn after_chasing(hours: [Int]) -> Game {
-  var game = known_game()
-  sleep_until(edit game, 4)
-  for count in hours {
-    chase(edit game, count)
-    game.begin_next_night()
-  }
-
-  game
-}
 
 fn news(tab: BrowserTab) -> List<Text> { tab.texts(css("[role=log] p")) }
 
@@ -198,8 +183,7 @@ test "on night 7 the mark is gone and the label stays, and the Logbook has its l
 
 // The survey is finished, and then one supernova has an hour on each night, and the next on one.
 fn after_survey() -> Game {
-  var game = known_game()
-  while game.finishing_night() is none { play_greedy_night(edit game) }
+  var game = finished_game()
   for (night, hours) in [(36, 12), (37, 1), (38, 1), (40, 12)] {
     sleep_until(edit game, night)
     chase(edit game, hours)

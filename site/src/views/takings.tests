@@ -1,13 +1,11 @@
 // What the chart and the night's bar say that the bookings will bring in.
 import json
 import test_tabs { BoundingBox, BrowserTab, becomes_true, css, open_tab }
-import ../helpers {
-  Pointer, add_hours, known_game, observe, open_game, press, run_to_dawn, run_until, savings,
-  sleep_until,
-}
+import ../helpers { Pointer, add_hours, open_game, press, run_to_dawn, run_until, savings }
 import ../rules/game { Game }
+import ../rules/games { after_greedy_nights, known_game }
 import ../rules/planning
-import ../rules/player { play_greedy_night }
+import ../rules/player { observe, sleep_until }
 import ../rules/target { Edition }
 
 with test_tabs
@@ -173,15 +171,9 @@ test "nothing moves when the last booked half hour goes by, in a night that's st
   }
 }
 
-fn night_28() -> Game {
-  var game = known_game()
-  for _ in 0..27 { play_greedy_night(edit game) }
-  game
-}
-
 test "a figure in the thousands fits between its buttons, and leaves a name the room that it had" {
   set_time_limit(240s)
-  var game = night_28()
+  var game = after_greedy_nights(27)
   planning.fill_night(edit game, 16)
   tab = open_game(game)
   expect figures(tab)[1..] == ["+$1,408"] and total(tab) == ["Expect $1,408 by dawn"]
@@ -209,7 +201,7 @@ fn clearance(tab: BrowserTab) -> F64 {
 
 test "on a tablet, a figure in the thousands is clear of − and +" {
   set_time_limit(240s)
-  tab = open_game(night_28(), pointer: :finger)
+  tab = open_game(after_greedy_nights(27), pointer: :finger)
   tab.resize(1024, 768)
   for _ in 0..2 { tab.tap("Another hour on Moth Cluster") }
   expect figures(tab) == ["Moth Cluster", "+$1,408"]
@@ -236,7 +228,7 @@ const turning_widths = [320, 390, 557, 558, 680, 959, 960, 980, 982, 1255, 1256,
 test "with a finger or a mouse, at any width, the longest figure and hours have room" {
   set_time_limit(240s)
   pointer = each(Pointer.all)
-  var game = night_28()
+  var game = after_greedy_nights(27)
   planning.fill_night(edit game, 16)
   tab = open_game(game, pointer: pointer)
   expect figures(tab)[1..] == ["+$1,408"]

@@ -1,7 +1,8 @@
 import test_tabs { css }
-import ../helpers { known_game, observe, open_game, saved_game }
+import ../helpers { open_game, saved_game }
 import ../rules/game { Game, TargetId }
-import ../rules/saves { late_game }
+import ../rules/games { known_game, late_game }
+import ../rules/player { observe }
 
 with test_tabs
 
