@@ -80,6 +80,41 @@ pub fn press_at(tab: BrowserTab, pointer: Pointer, spot: Spot) {
   lift(tab, pointer)
 }
 
+// The second press lands on whatever has come to that spot since the first.
+pub fn press_twice(tab: BrowserTab, pointer: Pointer, spot: Spot) {
+  for _ in 0..2 {
+    press_at(tab, pointer, spot)
+    wait(150ms)
+  }
+}
+
+pub fn bars_of(title: Str) -> Text { css("[aria-label='Half hours on {title}']") }
+
+// How far along a row's bars the middle of one of its half hours is.
+pub fn middle_of_slot(tab: BrowserTab, title: Str, slot: Int) -> F64 {
+  tab.bounding_box(bars_of(title)).width * (F64(slot) + 0.5) / F64(saved_game(tab).bookings.size)
+}
+
+pub fn point_at_slot(tab: BrowserTab, title: Str, slot: Int) {
+  tab.point_at(bars_of(title), middle_of_slot(tab, title, slot), 15.0)
+}
+
+pub fn drag_across(tab: BrowserTab, title: Str, from: Int, to: Int) {
+  point_at_slot(tab, title, from)
+  tab.pointer_down()
+  point_at_slot(tab, title, to)
+  tab.pointer_up()
+}
+
+pub fn overlaps_any(box: BoundingBox, others: [BoundingBox]) -> Bool {
+  others.any(other => other.overlaps(box))
+}
+
+// Each box overlaps just itself.
+pub fn are_apart(boxes: [BoundingBox]) -> Bool {
+  boxes.all(box => boxes.count(other => other.overlaps(box)) == 1)
+}
+
 // Scrolls until the middle of something is this far down the window, or as near as the page allows.
 pub fn scroll_until(tab: BrowserTab, target: Str, y: F64) {
   tab.scroll_by(css(".news"), 0.0, middle(tab.bounding_box(target)).y - y)

@@ -2,7 +2,9 @@
 // when a supernova makes the Saffron Galaxy's panel much taller than any other.
 import random
 import test_tabs { BoundingBox, BrowserTab, css, wait }
-import ../helpers { Pointer, booked_rows, middle, on_show, open_game, press_at, scroll_until }
+import ../helpers {
+  Pointer, booked_rows, middle, on_show, open_game, overlaps_any, press_at, scroll_until,
+}
 import ../rules/games { after_chasing, known_game, late_game }
 import ../rules/player { sleep_until }
 
@@ -78,7 +80,7 @@ fn is_in_reach(tab: BrowserTab, target: Str, height: Int) -> Bool {
   box = tab.bounding_box(target)
   0.0 <= box.y
     and box.y + box.height <= F64(height)
-    and not tab.bounding_boxes(css(".news, .controls")).any(cover => cover.overlaps(box))
+    and not overlaps_any(box, tab.bounding_boxes(css(".news, .controls")))
 }
 
 // Scrolls to the top of the page, to its foot or to somewhere between, and then on to the target.

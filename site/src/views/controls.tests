@@ -1,6 +1,6 @@
 import json
 import test_tabs { BrowserTab, becomes_true, css, open_tab, wait }
-import ../helpers { open_game, saved_game }
+import ../helpers { Spot, middle, open_game, press_twice, saved_game }
 import ../rules/games { known_game, late_game }
 import ../rules/player { observe }
 
@@ -178,13 +178,11 @@ test "the wait is half a second, and neither the other buttons nor N have one" {
   expect saved_game(tab).night_number == 3
 }
 
-// The second click lands on whatever has come under the pointer since the first.
-fn click_twice(tab: BrowserTab) {
-  for _ in 0..2 {
-    tab.pointer_down()
-    tab.pointer_up()
-    wait(150ms)
-  }
+// The spot that's this far into a button. Pointing at it fails if the button is covered there.
+fn spot_on(tab: BrowserTab, button: Str, x: F64, y: F64) -> Spot {
+  tab.point_at(button, x, y)
+  box = tab.bounding_box(button)
+  Spot { x: box.x + x, y: box.y + y }
 }
 
 test "two clicks on Clear don't sleep through the night" {
@@ -193,8 +191,7 @@ test "two clicks on Clear don't sleep through the night" {
   tab.resize(1366, 768)
   tab.click("Fill the night")
   wait(1s)
-  tab.hover("Clear")
-  click_twice(tab)
+  press_twice(tab, :mouse, middle(tab.bounding_box("Clear")))
   expect saved_game(tab).night_number == 1 and status(tab)[0] == "0 h of 9 h booked"
 }
 
@@ -204,8 +201,7 @@ test "on a phone, two clicks near the left end of Next clear night go on by one 
   observe(edit game, 0, to: 0)
   tab = open_game(game)
   tab.resize(390, 800)
-  tab.point_at("Next clear night", 50.0, 15.0)
-  click_twice(tab)
+  press_twice(tab, :mouse, spot_on(tab, "Next clear night", 50.0, 15.0))
   expect saved_game(tab).night_number == 2
 }
 
@@ -215,8 +211,7 @@ test "on a phone, two clicks on Sell all prints leave it dawn" {
   observe(edit game, 0)
   tab = open_game(game)
   tab.resize(390, 800)
-  tab.hover("Sell all prints for $36")
-  click_twice(tab)
+  press_twice(tab, :mouse, middle(tab.bounding_box("Sell all prints for $36")))
   expect saved_game(tab).night_number == 1 and status(tab)[0] == "Dawn"
   expect standing(tab)[1] == "$206"
 }
@@ -247,8 +242,7 @@ test "a double click on either end of any button passes a night only if its firs
     for button in tab.texts(css(".controls button:enabled")) {
       nights = if button == "Sleep instead" or button == "Next clear night" { 1 } else { 0 }
       for share in [0.1, 0.9] {
-        tab.point_at(button, tab.bounding_box(button).width * share, 10.0)
-        click_twice(tab)
+        press_twice(tab, :mouse, spot_on(tab, button, tab.bounding_box(button).width * share, 10.0))
         expect (stage, button, saved_game(tab).night_number) == (stage, button, 1 + nights)
         go_to_stage(tab, stage)
       }

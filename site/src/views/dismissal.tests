@@ -1,19 +1,13 @@
 // That a double click which closes a dialog does nothing to the page behind it.
 import test_tabs { BrowserTab, css, wait }
 import ../helpers {
-  Pointer, Spot, booked_rows, lift, middle, on_show, open_game, press_at, put_down, run_to_dawn,
-  saved_game,
+  Pointer, Spot, booked_rows, lift, middle, on_show, open_game, press_at, press_twice, put_down,
+  run_to_dawn, saved_game,
 }
 import ../rules/game { Game }
 import ../rules/games { known_game }
 
 with test_tabs
-
-fn press_twice(tab: BrowserTab, pointer: Pointer, spot: Spot) {
-  press_at(tab, pointer, spot)
-  wait(150ms)
-  press_at(tab, pointer, spot)
-}
 
 // It waits, since a dialog ignores the end of the double click that opened it.
 fn open_dialog(tab: BrowserTab, opener: Str) {

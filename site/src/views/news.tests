@@ -1,6 +1,6 @@
 import json
 import test_tabs { BoundingBox, BrowserTab, css, open_tab, role, wait }
-import ../helpers { open_game }
+import ../helpers { open_game, overlaps_any, run_to_dawn }
 import ../rules/game { Game }
 import ../rules/games { known_game }
 
@@ -9,8 +9,8 @@ with test_tabs
 const finds = "Saffron Galaxy: main body, spiral arms, dust lanes, newborn stars confirmed. +$170"
 const tip = "The astronomy club tips you off about Smudge 49."
 
-fn overlap(these: [BoundingBox], those: [BoundingBox]) -> Bool {
-  these.any(one => those.any(other => one.overlaps(other)))
+fn does_tip_cover(tab: BrowserTab, things: [BoundingBox]) -> Bool {
+  tab.bounding_boxes(css("*", text: tip)).any(box => overlaps_any(box, things))
 }
 
 test "the first night's news covers neither the features nor the Workshop's offers" {
@@ -18,15 +18,16 @@ test "the first night's news covers neither the features nor the Workshop's offe
   (width, height) = each((1366, 768), (390, 800))
   tab = open_game(known_game())
   tab.resize(width, height)
-  for button in ["Fill the night", "Start observing", "Skip to dawn"] { tab.click(button) }
+  tab.click("Fill the night")
+  run_to_dawn(tab)
   wait(1s)
   features = tab.bounding_boxes(css(".features li"))
-  expect not overlap(tab.bounding_boxes(css("*", text: tip)), features)
+  expect not does_tip_cover(tab, features)
   expect features.size == 5 and features.all(row => row.y + row.height <= F64(height))
-  expect not overlap(tab.bounding_boxes(css(".controls")), features)
+  expect not overlaps_any(tab.bounding_box(css(".controls")), features)
 
   tab.click(role(:tab, "Workshop"))
-  expect not overlap(tab.bounding_boxes(css("*", text: tip)), tab.bounding_boxes(css(".parts li")))
+  expect not does_tip_cover(tab, tab.bounding_boxes(css(".parts li")))
 }
 
 const watched = "#picture, .features li, .target, .parts li, header button, main button"
@@ -36,7 +37,8 @@ test "in any room and window, news is in sight, and covers and moves nothing" {
   (width, height) = each((320, 700), (390, 800), (700, 400), (960, 700), (1366, 768))
   tab = open_game(known_game())
   tab.resize(width, height)
-  for button in ["Fill the night", "Start observing", "Skip to dawn"] { tab.click(button) }
+  tab.click("Fill the night")
+  run_to_dawn(tab)
 
   // This tab shows the same game, but wasn't there for the news.
   quiet = open_tab("/")
@@ -49,7 +51,7 @@ test "in any room and window, news is in sight, and covers and moves nothing" {
 
     (news, things) = (tab.bounding_boxes(css("*", text: tip)), tab.bounding_boxes(css(watched)))
     expect news.all(it => it.y >= 0.0 and it.y + it.height <= F64(height))
-    expect not overlap(news, things) and things == quiet.bounding_boxes(css(watched))
+    expect not does_tip_cover(tab, things) and things == quiet.bounding_boxes(css(watched))
     expect not tab.overflows_horizontally(css("html"))
   }
 }
@@ -60,7 +62,8 @@ fn after_first_night() -> BrowserTab {
 
   // A screen reader speaks only what's added to a log that's already there.
   expect tab.is_visible("No news tonight") and tab.count(role(:log)) == 1
-  for button in ["Fill the night", "Start observing", "Skip to dawn"] { tab.click(button) }
+  tab.click("Fill the night")
+  run_to_dawn(tab)
   tab
 }
 

@@ -1,26 +1,14 @@
 import json
 import test_tabs { BrowserTab, css }
-import ../helpers { Pointer, open_game, saved_game }
+import ../helpers {
+  Pointer, bars_of, drag_across, middle_of_slot, open_game, point_at_slot, saved_game,
+}
 import ../rules/games { known_game, late_game }
 
 with test_tabs
 
-fn strip_of(row: Int) -> Text { css(".target:nth-child({row + 2}) .strip") }
-
-fn middle_of(tab: BrowserTab, slot: Int) -> F64 {
-  tab.bounding_box(strip_of(0)).width * (F64(slot) + 0.5) / 18.0
-}
-
-fn point_at_slot(tab: BrowserTab, row: Int, slot: Int) {
-  tab.point_at(strip_of(row), middle_of(tab, slot), 15.0)
-}
-
-fn drag_across(tab: BrowserTab, row: Int, from: Int, to: Int) {
-  point_at_slot(tab, row, from)
-  tab.pointer_down()
-  point_at_slot(tab, row, to)
-  tab.pointer_up()
-}
+const saffron = "Saffron Galaxy"
+const hare = "Hare Nebula"
 
 // A digit for each slot's target, and a dot where it's free.
 fn bookings(tab: BrowserTab) -> Text {
@@ -42,20 +30,32 @@ test "the buttons book and free an hour at a time, and a reload keeps the bookin
 test "a drag books, takes over another target's slots, and frees only its own" {
   set_time_limit(60s)
   tab = open_game(known_game())
-  drag_across(tab, 0, 12, 5)
+  drag_across(tab, saffron, 12, 5)
   expect bookings(tab) == ".....00000000....."
-  drag_across(tab, 1, 2, 7)
+  drag_across(tab, hare, 2, 7)
   expect bookings(tab) == "..11111100000....."
-  drag_across(tab, 0, 9, 3)
+  drag_across(tab, saffron, 9, 3)
   expect bookings(tab) == "..111111..000....."
 }
 
-// The Marigold Nebula, in the third row, rises at about 00:11.
+// The Marigold Nebula rises at about 00:11.
 test "a drag across the whole night books only the hours after a target rises" {
   set_time_limit(60s)
   tab = open_game(known_game())
-  drag_across(tab, 2, 0, 17)
+  drag_across(tab, "Marigold Nebula", 0, 17)
   expect bookings(tab) == "..........22222222"
+}
+
+test "a drag may run from one very edge of a row to the other" {
+  set_time_limit(60s)
+  tab = open_game(known_game())
+  for expected in ["111111111111111111", ".................."] {
+    tab.point_at(bars_of(hare), 2.0, 15.0)
+    tab.pointer_down()
+    tab.point_at(bars_of(hare), tab.bounding_box(bars_of(hare)).width - 2.0, 15.0)
+    tab.pointer_up()
+    expect bookings(tab) == expected
+  }
 }
 
 // Tab goes from a target's name to its half hours.
@@ -86,7 +86,7 @@ test "on every half hour of a row, a key does just what a click does" {
 
   tab = open_game(game)
   clicked = List.filled_by(18, slot => {
-    drag_across(tab, 3, slot, slot)
+    drag_across(tab, "Foxglove Galaxy", slot, slot)
     outcome(tab)
   })
 
@@ -107,7 +107,7 @@ test "on every half hour of a row, a key does just what a click does" {
 test "a touch that turns into a scroll books nothing" {
   set_time_limit(60s)
   tab = open_game(known_game())
-  tab.finger_down(strip_of(0), 200.0, 15.0)
+  tab.finger_down(bars_of(saffron), 200.0, 15.0)
   expect tab.count(css(".strip .mine")) == 1
   tab.cancel_touch()
   expect tab.count(css(".strip .mine")) == 0 and saved_game(tab).booked_minutes() == 0
@@ -116,10 +116,10 @@ test "a touch that turns into a scroll books nothing" {
 test "a second finger on a row doesn't take the half hours between the two" {
   set_time_limit(60s)
   tab = open_game(known_game())
-  drag_across(tab, 1, 6, 11)
-  tab.finger_down(strip_of(0), middle_of(tab, 1), 15.0)
-  tab.finger_down(strip_of(0), middle_of(tab, 16), 15.0, finger: 2)
-  tab.finger_move(strip_of(0), middle_of(tab, 2), 15.0)
+  drag_across(tab, hare, 6, 11)
+  tab.finger_down(bars_of(saffron), middle_of_slot(tab, saffron, 1), 15.0)
+  tab.finger_down(bars_of(saffron), middle_of_slot(tab, saffron, 16), 15.0, finger: 2)
+  tab.finger_move(bars_of(saffron), middle_of_slot(tab, saffron, 2), 15.0)
   tab.finger_up()
   tab.finger_up(finger: 2)
   expect bookings(tab) == ".00...111111......"
@@ -130,9 +130,9 @@ type Meddling = hover | touch | slide | lift
 
 fn meddle(tab: BrowserTab, step: Meddling) {
   match step {
-    :hover => point_at_slot(tab, 0, 9)
-    :touch => tab.finger_down(strip_of(0), middle_of(tab, 16), 15.0, finger: 2)
-    :slide => tab.finger_move(strip_of(0), middle_of(tab, 14), 15.0, finger: 2)
+    :hover => point_at_slot(tab, saffron, 9)
+    :touch => tab.finger_down(bars_of(saffron), middle_of_slot(tab, saffron, 16), 15.0, finger: 2)
+    :slide => tab.finger_move(bars_of(saffron), middle_of_slot(tab, saffron, 14), 15.0, finger: 2)
     :lift => tab.finger_up(finger: 2)
   }
 }
@@ -142,10 +142,16 @@ test "a drag books what its own pointer crossed, whatever another does before or
   tab = open_game(known_game())
   for count in 1..=Meddling.all.size {
     for moves_first in [false, true] {
-      tab.finger_down(strip_of(0), middle_of(tab, 1), 15.0)
-      if moves_first { tab.finger_move(strip_of(0), middle_of(tab, 3), 15.0) }
+      tab.finger_down(bars_of(saffron), middle_of_slot(tab, saffron, 1), 15.0)
+      if moves_first {
+        tab.finger_move(bars_of(saffron), middle_of_slot(tab, saffron, 3), 15.0)
+      }
+
       for step in Meddling.all[..count] { meddle(tab, step) }
-      if not moves_first { tab.finger_move(strip_of(0), middle_of(tab, 3), 15.0) }
+      if not moves_first {
+        tab.finger_move(bars_of(saffron), middle_of_slot(tab, saffron, 3), 15.0)
+      }
+
       tab.finger_up()
       if Meddling.all[count - 1] is :touch | :slide { meddle(tab, :lift) }
       expect bookings(tab) == ".000.............."
@@ -170,7 +176,7 @@ test "each bar is as tall as its light, and the Moon's band ends when it sets" {
   set_time_limit(60s)
   tab = open_game(known_game())
   bars = tab.bounding_boxes(css(".target.selected .strip i"))
-  full = tab.bounding_box(strip_of(0)).height
+  full = tab.bounding_box(bars_of(saffron)).height
   expect (bars[0].height / full).is_near(0.12, 0.015)
     and (bars[12].height / full).is_near(0.93, 0.015)
 

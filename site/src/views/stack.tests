@@ -1,5 +1,5 @@
 import test_tabs { BoundingBox, BrowserTab, css, wait }
-import ../helpers { open_game, saved_game }
+import ../helpers { are_apart, open_game, overlaps_any, saved_game }
 import ../rules/games { finished_game, known_game }
 import ../rules/player { observe }
 
@@ -140,18 +140,13 @@ test "the circle for the newborn stars is round the pink clouds where they are" 
   expect reddest > 60
 }
 
-fn overlap(one: BoundingBox, other: BoundingBox) -> Bool {
-  max(one.x, other.x) < min(one.x + one.width, other.x + other.width)
-    and max(one.y, other.y) < min(one.y + one.height, other.y + other.height)
-}
-
 test "a companion in the top left corner isn't hidden by the picture's title" {
   set_time_limit(120s)
   tab = open_game(finished_game())
   tab.click("Show Foxglove Galaxy")
   wait(1s)
   companion = tab.bounding_box(css(".circle", text: "Faint companion"))
-  expect not overlap(companion, tab.bounding_box(css(".stack-panel hgroup")))
+  expect not companion.overlaps(tab.bounding_box(css(".stack-panel hgroup")))
 }
 
 fn encloses(outer: BoundingBox, inner: BoundingBox) -> Bool {
@@ -161,16 +156,14 @@ fn encloses(outer: BoundingBox, inner: BoundingBox) -> Bool {
     and inner.y + inner.height <= outer.y + outer.height
 }
 
+// They overlap, or come within a pixel of it.
 fn touch(one: BoundingBox, other: BoundingBox) -> Bool {
-  overlap(
-    BoundingBox {
-      x: one.x - 1.0,
-      y: one.y - 1.0,
-      width: one.width + 2.0,
-      height: one.height + 2.0,
-    },
-    other,
-  )
+  other.overlaps(BoundingBox {
+    x: one.x - 1.0,
+    y: one.y - 1.0,
+    width: one.width + 2.0,
+    height: one.height + 2.0,
+  })
 }
 
 test "no words or controls cover a picture but its labels, and none of those is cut off or hidden" {
@@ -184,7 +177,7 @@ test "no words or controls cover a picture but its labels, and none of those is 
       tab.resize(width, 800)
       frame = tab.bounding_box(css("#picture"))
       others = tab.bounding_boxes(css(".stack-panel :is(hgroup, h3, p, label, button, dl, li)"))
-      expect not others.any(other => overlap(other, frame))
+      expect not overlaps_any(frame, others)
       labels = tab.bounding_boxes(css(".circle span"))
       expect labels.all(label => encloses(frame, label)) and are_apart(labels)
       circles = tab.bounding_boxes(css(".circle"))
@@ -193,10 +186,6 @@ test "no words or controls cover a picture but its labels, and none of those is 
       }
     }
   }
-}
-
-fn are_apart(boxes: [BoundingBox]) -> Bool {
-  boxes.all(one => boxes.count(other => overlap(one, other)) == 1)
 }
 
 test "the Saffron Galaxy's four labels are inside the picture, and none covers another" {

@@ -1,6 +1,6 @@
 // A supernova from dusk to fading, as the player meets it all over the page.
 import test_tabs { BrowserTab, css, open_tab, role, wait }
-import ../helpers { add_hours, open_game, press, run_to_dawn, run_until, savings }
+import ../helpers { add_hours, are_apart, open_game, press, run_to_dawn, run_until, savings }
 import ../rules/game { Game }
 import ../rules/games { after_chasing, finished_game, known_game, late_game }
 import ../rules/planning
@@ -237,8 +237,7 @@ test "all that's said about a supernova fits a 320 px phone" {
       expect not tab.overflows_horizontally(css(part))
     }
 
-    cells = tab.bounding_boxes(css(".pursuit li > *"))
-    expect cells.all(cell => cells.count(other => other.overlaps(cell)) == 1)
+    expect are_apart(tab.bounding_boxes(css(".pursuit li > *")))
     tab.click(role(:tab, "Logbook"))
     expect not tab.overflows_horizontally(css("html"))
     tab.close()

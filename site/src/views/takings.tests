@@ -1,7 +1,9 @@
 // What the chart and the night's bar say that the bookings will bring in.
 import json
 import test_tabs { BoundingBox, BrowserTab, becomes_true, css, open_tab }
-import ../helpers { Pointer, add_hours, open_game, press, run_to_dawn, run_until, savings }
+import ../helpers {
+  Pointer, add_hours, are_apart, drag_across, open_game, press, run_to_dawn, run_until, savings,
+}
 import ../rules/game { Game }
 import ../rules/games { after_greedy_nights, known_game }
 import ../rules/planning
@@ -39,14 +41,6 @@ test "a third hour is seen to earn no more than two, and Clear takes the figure 
   expect shows_nothing(tab)
 }
 
-fn drag_whole_row(tab: BrowserTab, title: Str) {
-  strip = css("[aria-label='Half hours on {title}']")
-  tab.point_at(strip, 2.0, 15.0)
-  tab.pointer_down()
-  tab.point_at(strip, tab.bounding_box(strip).width - 2.0, 15.0)
-  tab.pointer_up()
-}
-
 test "two rows share a night, through a reload, until a drag gives one of them all of it" {
   set_time_limit(60s)
   tab = open_game(known_game())
@@ -59,9 +53,9 @@ test "two rows share a night, through a reload, until a drag gives one of them a
   }
 
   // Both ends of the nebula's row are gold, so a drag from one of them frees it first.
-  drag_whole_row(tab, "Hare Nebula")
+  drag_across(tab, "Hare Nebula", 0, 17)
   expect saffron_reads(tab, "+$134")
-  drag_whole_row(tab, "Hare Nebula")
+  drag_across(tab, "Hare Nebula", 0, 17)
   expect figures(tab) == ["Hare Nebula", "+$160"] and total(tab) == ["Expect $160 by dawn"]
 }
 
@@ -182,7 +176,7 @@ test "a figure in the thousands fits between its buttons, and leaves a name the 
   for (width, room) in [(320, 91.5), (600, 124.3), (1366, 150.0)] {
     tab.resize(width, 800)
     parts = tab.bounding_boxes(css(".stepper:has(.expected) :is(button, .booked, .expected)"))
-    expect parts.all(part => parts.count(other => other.overlaps(part)) == 1)
+    expect are_apart(parts)
     expect tab.bounding_boxes(css(".target strong")).all(name => name.width >= room)
     expect ["html", ".controls p"].all(part => not tab.overflows_horizontally(css(part)))
   }
