@@ -3,6 +3,7 @@ import json
 import test_tabs { BoundingBox, BrowserTab, becomes_true, css, open_blank_tab, wait }
 import ./rules/calendar
 import ./rules/game { Game }
+import ./rules/games { known_game }
 
 pub type Pointer = mouse | finger
 
@@ -12,6 +13,13 @@ pub fn open_game(game: Game, pointer: Pointer = :mouse) -> BrowserTab {
   tab.store(:local, "observatory", json.encode(game))
   tab.visit("/")
   tab.set_frame_rate(4)
+  tab
+}
+
+// A new game, with the picture beside the chart.
+pub fn open_on_laptop(pointer: Pointer = :mouse) -> BrowserTab {
+  tab = open_game(known_game(), pointer: pointer)
+  tab.resize(1366, 900)
   tab
 }
 

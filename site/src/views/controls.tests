@@ -1,6 +1,8 @@
 import json
 import test_tabs { BrowserTab, becomes_true, css, open_tab, wait }
-import ../helpers { Spot, middle, open_game, press_twice, saved_game }
+import ../helpers {
+  Spot, middle, on_show, open_game, open_on_laptop, press_twice, run_to_dawn, saved_game,
+}
 import ../rules/games { known_game, late_game }
 import ../rules/player { observe }
 
@@ -30,6 +32,17 @@ test "a night is booked, watched until dawn, paid for, and followed by another" 
   tab.click("Next clear night")
   expect standing(tab) == ["1 of 66", "$22"] and saved_game(tab).night_number == 2
   expect tab.count(css(".strip .mine")) == 0
+}
+
+test "Skip to dawn shows the target whose hour came last, and reports on both" {
+  set_time_limit(60s)
+  tab = open_on_laptop()
+  for title in ["Saffron Galaxy", "Hare Nebula"] { tab.click("Another hour on {title}") }
+  expect tab.texts(css(".expected")) == ["+$22 by dawn", "+$23 by dawn"]
+  expect on_show(tab) == "Hare Nebula"
+  run_to_dawn(tab)
+  expect on_show(tab) == "Saffron Galaxy" and status(tab) == ["Dawn", "2 discoveries paid $20."]
+  expect tab.is_visible("Sell all prints for $25")
 }
 
 test "a pause or a reload stops the clock, and nothing is lost or paid twice" {

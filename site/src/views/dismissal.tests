@@ -1,8 +1,8 @@
 // That a double click which closes a dialog does nothing to the page behind it.
 import test_tabs { BrowserTab, css, wait }
 import ../helpers {
-  Pointer, Spot, booked_rows, lift, middle, on_show, open_game, press_at, press_twice, put_down,
-  run_to_dawn, saved_game,
+  Pointer, Spot, booked_rows, lift, middle, on_show, open_game, open_on_laptop, press_at,
+  press_twice, put_down, run_to_dawn, saved_game,
 }
 import ../rules/game { Game }
 import ../rules/games { known_game }
@@ -129,6 +129,24 @@ test "the wait is half a second, to when a press begins, and an ignored one does
   wait(200ms)
   lift(tab, pointer)
   expect booked_rows(tab) == ["Saffron Galaxy", "1 h"]
+}
+
+test "a second press is ignored only within 20 px of the first, or 100 for a finger" {
+  set_time_limit(120s)
+  (pointer, above, hours) = each(
+    (Pointer.mouse, 25.0, "1 h"),
+    (Pointer.mouse, 15.0, "0 h"),
+    (Pointer.finger, 120.0, "1 h"),
+    (Pointer.finger, 80.0, "0 h"),
+  )
+  tab = open_on_laptop(pointer: pointer)
+  plus = middle(tab.bounding_box("Another hour on Saffron Galaxy"))
+  open_dialog(tab, "How to play")
+  press_at(tab, pointer, Spot { ..plus, y: plus.y - above })
+  expect tab.count(css("dialog")) == 0
+  wait(100ms)
+  press_at(tab, pointer, plus)
+  expect tab.texts(css(".booked")) == [hours, "0 h", "0 h", "0 h", "0 h", "0 h"]
 }
 
 test "keys never wait, and nor does a press elsewhere, or one after a key has closed the dialog" {

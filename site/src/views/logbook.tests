@@ -1,5 +1,5 @@
 import test_tabs { css }
-import ../helpers { open_game }
+import ../helpers { open_game, open_on_laptop, run_to_dawn }
 import ../rules/games { known_game, late_game }
 import ../rules/player { observe }
 
@@ -30,6 +30,20 @@ test "the logbook lists the newest first, and totals discoveries apart from prin
   ]
   expect tab.texts(css(".stats dd"))
     == ["5 h", "0 of 18", "$24", "$12", "$0", "0 caught of 0, 0 light curves"]
+}
+
+test "Paid sorts the lines from the least, and then from the most" {
+  set_time_limit(60s)
+  tab = open_on_laptop()
+  tab.click("Fill the night")
+  run_to_dawn(tab)
+  for button in ["Sell all prints for $36", "Logbook"] { tab.click(button) }
+  pay = css("tbody td:last-child")
+  expect tab.texts(pay) == ["$36", "$72", "$52", "$36", "$10"]
+  tab.click("Paid")
+  expect tab.texts(pay) == ["$10", "$36", "$36", "$52", "$72"]
+  tab.click("Paid")
+  expect tab.texts(pay) == ["$72", "$52", "$36", "$36", "$10"]
 }
 
 // These are added up from the save's own lines. The last two make its $3,383 and the $7,370 spent.

@@ -1,5 +1,5 @@
 import test_tabs { BoundingBox, BrowserTab, css, wait }
-import ../helpers { are_apart, open_game, overlaps_any, saved_game }
+import ../helpers { are_apart, on_show, open_game, open_on_laptop, overlaps_any, saved_game }
 import ../rules/games { finished_game, known_game }
 import ../rules/player { observe }
 
@@ -41,6 +41,15 @@ test "after an hour, each feature shows its confidence, and doubling takes over 
   expect column(tab, "pay") == ["$10", "$36", "$52", "$72", "$124"]
   expect column(tab, "when")[..2] == ["Paid", "Needs ½ h"]
   expect column(tab, "confirmed .feature") == ["Main body"]
+}
+
+test "a target that's below the horizon can be shown, and says that it isn't up" {
+  set_time_limit(60s)
+  tab = open_on_laptop()
+  tab.click("Clover Galaxy (best in February)")
+  expect on_show(tab) == "Clover Galaxy" and tab.texts(css(".figures dd"))[2] == "Not up tonight"
+  expect column(tab, "when") == ["Not up", "Not up", "Not up", "Not up"]
+  expect tab.is_disabled("Fill the night")
 }
 
 test "a print is sold once" {

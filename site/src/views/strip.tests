@@ -1,6 +1,6 @@
 // That a finger on the chart books when it taps or drags, and does nothing when it scrolls.
 import test_tabs { BrowserTab, css, wait }
-import ../helpers { booked_rows, on_show, open_game, saved_game, scroll_until }
+import ../helpers { booked_rows, on_show, open_game, open_on_laptop, saved_game, scroll_until }
 import ../rules/game { Game }
 import ../rules/games { after_chasing, known_game }
 
@@ -14,6 +14,26 @@ fn open_chart_on_phone(game: Game) -> BrowserTab {
 }
 
 fn scrolled(tab: BrowserTab) -> F64 { -tab.bounding_box(css("html")).y }
+
+test "the right button books nothing, and doesn't show the row's target" {
+  set_time_limit(60s)
+  tab = open_on_laptop()
+  tab.right_click(css("{hare} [aria-label^='00:00']"))
+  expect booked_rows(tab) == [] and on_show(tab) == "Saffron Galaxy"
+}
+
+test "a mouse's drag shows its target and turns bars gold, but books only when it's let go" {
+  set_time_limit(60s)
+  tab = open_on_laptop()
+  tab.hover(css("{hare} [aria-label^='01:30']"))
+  tab.pointer_down()
+  tab.hover(css("{hare} [aria-label^='00:00']"))
+  expect on_show(tab) == "Hare Nebula" and tab.count(css("{hare} .mine")) == 4
+  expect tab.texts(css(".selected .booked")) == ["0 h"] and tab.count(css(".expected, .total")) == 0
+  tab.pointer_up()
+  expect booked_rows(tab) == ["Hare Nebula", "2 h"]
+  expect tab.texts(css(".total, .expected")) == ["Expect $63 by dawn", "+$63 by dawn"]
+}
 
 test "a scroll that begins on another row's bars leaves Fill the night to the chosen target" {
   set_time_limit(60s)

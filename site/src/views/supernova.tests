@@ -1,6 +1,8 @@
 // A supernova from dusk to fading, as the player meets it all over the page.
 import test_tabs { BrowserTab, css, open_tab, role, wait }
-import ../helpers { add_hours, are_apart, open_game, press, run_to_dawn, run_until, savings }
+import ../helpers {
+  add_hours, are_apart, open_game, open_on_laptop, press, run_to_dawn, run_until, savings,
+}
 import ../rules/game { Game }
 import ../rules/games { after_chasing, finished_game, known_game, late_game }
 import ../rules/planning
@@ -81,6 +83,23 @@ test "once a night is slept through, the light curve says that it can't be earne
   add_hours(tab, 1)
   run_to_dawn(tab)
   expect savings(tab) == "$254"
+}
+
+test "a light curve that needs better gear can't be earned once its last night is over" {
+  set_time_limit(120s)
+  tab = open_on_laptop()
+  for _ in 0..3 { press(tab, "Sleep instead") }
+  for _ in 4..=5 {
+    add_hours(tab, 1)
+    run_to_dawn(tab)
+    press(tab, "Next clear night")
+  }
+
+  expect catch_row(tab)[..2] == ["2.9σ", "Not tonight"] and curve_row(tab)[0] == "Needs better gear"
+  tab.click("Fill the night")
+  expect catch_row(tab)[0] == "2.9σ → 3.6σ" and tab.texts(css(".expected")) == ["+$76 by dawn"]
+  run_to_dawn(tab)
+  expect curve_row(tab)[0] == "Can't be earned"
 }
 
 test "dawn tells of a light curve on a night that had no discovery, and a catch fades quietly" {
