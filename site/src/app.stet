@@ -9,9 +9,7 @@ import ./keys
 import ./observatory
 import ./rules/game { Game }
 import ./rules/gear { Model }
-import ./views/anchor
 import ./views/controls { Controls }
-import ./views/dismissal
 import ./views/gallery { Gallery }
 import ./views/guide { Guide }
 import ./views/logbook { Logbook }
@@ -19,6 +17,7 @@ import ./views/news { News }
 import ./views/outlook { Outlook }
 import ./views/panorama { Panorama }
 import ./views/planner { Planner }
+import ./views/presses { ChartHolder, DoubleClickGuard }
 import ./views/stack { Stack }
 import ./views/workshop { Workshop }
 import ./words
@@ -57,10 +56,8 @@ view Page() {
   var shows_guide = archive.is_first_visit
   var listener = shortcuts.Listener()
 
-  <div
+  <DoubleClickGuard
     class="page"
-    on.pointerdown={dismissal.note_press(event)}
-    on.pointerup={dismissal.note_release(event)}
     on.keydown={
       if @room == :tonight and @listener.press(event, keys.commands) is some(key) {
         keys.run(key, event.repeat)
@@ -121,7 +118,7 @@ view Page() {
     <dialog.ConfirmDialog/>
     <toasts.ToastList/>
     <tooltips.Tooltips/>
-  </div>
+  </DoubleClickGuard>
 }
 
 view Standing() {
@@ -149,11 +146,7 @@ view Congratulations(night_number: Int) {
 
 view Tonight() {
   if observatory.game.finishing_night() is some(night) { <Congratulations night_number={night}/> }
-  <div
-    class="tonight"
-    style.--headroom="{anchor.headroom}px"
-    style.min-height="{anchor.least_height}px"
-  >
+  <ChartHolder class="tonight">
     <div class="picture"><Stack game={observatory.game} id={observatory.selected}/></div>
     <div class="panel">
       <Panorama game={observatory.game} minute={observatory.shown_minute}/>
@@ -161,5 +154,5 @@ view Tonight() {
       <Planner game={observatory.game}/>
       <Outlook game={observatory.game}/>
     </div>
-  </div>
+  </ChartHolder>
 }

@@ -75,7 +75,10 @@ pub fn add_hour(id: TargetId) {
 
 pub fn remove_hour(id: TargetId) { play(:remove_hour(id)) }
 
-pub fn sweep(slots: Sweep) { play(:sweep(slots)) }
+pub fn sweep(slots: Sweep) {
+  select(slots.id)
+  play(:sweep(slots))
+}
 
 pub fn fill_night(id: TargetId) { play(:fill_night(id)) }
 

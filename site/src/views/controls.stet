@@ -6,13 +6,7 @@ import ../rules/game { Game }
 import ../rules/planning
 import ../rules/takings
 import ../words
-
-// A night can't be had back, so the buttons that pass one wait this many milliseconds after a
-// press. Otherwise they'd take the second half of a double click.
-pub const double_click_time = 500.0
-
-// This is the event's own time, since on a busy page its handler may run much later.
-var last_press: F64? = none
+import ./presses
 
 pub view Controls(game: Game) {
   live selected = game.pictures[observatory.selected]
@@ -24,7 +18,7 @@ pub view Controls(game: Game) {
     class="controls"
     class.running={observatory.is_running}
     class.dawn={game.is_dawn()}
-    on.pointerdown={if observatory.is_running { @last_press = event.time_stamp }}
+    on.pointerdown={if observatory.is_running { presses.note_on_bar(event.time_stamp) }}
   >
     <p role="status">
       <strong>{headline(game, observatory.is_running)}</strong>
@@ -83,8 +77,8 @@ pub view Controls(game: Game) {
 
 view BarButton(passes_night: Bool = false, on.press, children: view(), ...button) {
   fn press(time: F64) {
-    if passes_night and @last_press is some(last) and time - last < double_click_time { return }
-    @last_press = time
+    if passes_night and not presses.may_pass_night(time) { return }
+    presses.note_on_bar(time)
     on.press()
   }
 

@@ -7,7 +7,7 @@ import ../rules/game { Game, TargetId }
 import ../rules/planning
 import ../scenery/grounds
 import ../scenery/heavens
-import ./anchor
+import ./presses
 
 // The canvas has more pixels than the drawing has units, so that it's sharp on a fine screen.
 const sharpness = 1.5
@@ -61,7 +61,7 @@ pub view Panorama(game: Game, minute: F64) {
           class.selected={observatory.selected == id}
           style.--x="{100.0 * at.x / heavens.width}cqw"
           style.--y="{100.0 * at.y / heavens.width}cqw"
-          on.click={anchor.show(id)}
+          on.click={presses.act_on(:show(id))}
         >
           <span>{game.pictures[id].title()}</span>
         </div>

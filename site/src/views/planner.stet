@@ -7,8 +7,8 @@ import ../rules/moon
 import ../rules/planning
 import ../rules/takings
 import ../words
-import ./anchor
 import ./photo { Photo }
+import ./presses
 import ./strip { Strip }
 
 pub view Planner(game: Game) {
@@ -28,7 +28,7 @@ pub view Planner(game: Game) {
         "Below the horizon all night:"
         for id in @absent key id {
           picture = game.pictures[id]
-          <button class="link" on.click={anchor.show(id)}>
+          <button class="link" on.click={presses.act_on(:show(id))}>
             "{picture.title()} (best in {words.best_month(picture.target)})"
           </button>
         }
@@ -61,7 +61,7 @@ view Row(game: Game, id: TargetId) {
       aria-label="Show {@picture.title()}"
       aria-describedby={if game.is_host(id) { "supernova-mark" } else { none }}
       aria-pressed={observatory.selected == id}
-      on.click={anchor.show(id)}
+      on.click={presses.act_on(:show(id))}
     >
       <Photo
         target={@picture.target}
@@ -93,10 +93,7 @@ view Row(game: Game, id: TargetId) {
         class="icon small ghost"
         aria-label="An hour less on {@picture.title()}"
         disabled={planning.slots_of(game, id).is_empty()}
-        on.click={
-          anchor.hold_chart()
-          observatory.remove_hour(id)
-        }
+        on.click={presses.act_on(:remove_hour(id))}
       >
         <Icon name={icons.minus}/>
       </button>
@@ -113,10 +110,7 @@ view Row(game: Game, id: TargetId) {
         aria-label="Another hour on {@picture.title()}"
         aria-describedby={if @expected is none { none } else { "expected-{id}" }}
         disabled={planning.openings(game, id).is_empty()}
-        on.click={
-          anchor.hold_chart()
-          observatory.add_hour(id)
-        }
+        on.click={presses.act_on(:add_hour(id))}
       >
         <Icon name={icons.plus}/>
       </button>

@@ -6,9 +6,7 @@ import ../rules/calendar { clock_time }
 import ../rules/game { Game, TargetId }
 import ../rules/light
 import ../rules/planning { Sweep }
-import ./anchor
-import ./dismissal
-import ./glide
+import ./presses
 
 // A drag follows only the pointer that began it, since another may be on the same row.
 data Drag { pointer: Int, slots: Sweep }
@@ -41,11 +39,6 @@ pub view Strip(game: Game, id: TargetId) {
     Sweep { id, from: slot, to: slot, is_freeing: game.bookings[slot] == id }
   }
 
-  fn book(slots: Sweep) {
-    anchor.show(id)
-    observatory.sweep(slots)
-  }
-
   fn move_to(slot: Int) {
     @reached = slot.clamp(0, game.bookings.size - 1)
     observatory.preview(@reached)
@@ -58,7 +51,7 @@ pub view Strip(game: Game, id: TargetId) {
       "ArrowRight" => move_to(@cursor + 1)
       "Home" => move_to(0)
       "End" => move_to(game.bookings.size - 1)
-      " " | "Enter" => if not event.repeat { book(pick(@cursor)) }
+      " " | "Enter" => if not event.repeat { presses.act_on(:sweep(pick(@cursor))) }
       else => return
     }
 
@@ -66,11 +59,9 @@ pub view Strip(game: Game, id: TargetId) {
   }
 
   fn begin(event: PointerEvent) {
-    if event.button != 0 or dismissal.is_second_half(event) { return }
+    if not presses.is_meant(event) { return }
     if @drag is some(drag) and drag.pointer != event.id { return }
-    can_scroll = event.touch or event.pen
-    if can_scroll and glide.is_under_way(event.time_stamp) { return }
-    if not can_scroll { anchor.show(id) }
+    if not presses.can_scroll(event) { presses.act_on(:show(id)) }
     @drag = Drag { pointer: event.id, slots: pick(slot_at(event)) }
   }
 
@@ -101,7 +92,7 @@ pub view Strip(game: Game, id: TargetId) {
     on.pointerdown={begin(event)}
     on.pointermove={follow(event)}
     on.pointerleave={observatory.preview(none)}
-    on.pointerup={if let_go(event) is some(slots) { book(slots) }}
+    on.pointerup={if let_go(event) is some(slots) { presses.act_on(:sweep(slots)) }}
     on.pointercancel={_ = let_go(event)}
   >
     for slot, worth in @outlook key slot {
