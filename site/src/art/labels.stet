@@ -30,7 +30,9 @@ spec fn have_own_lines(labels: [Label]) -> Bool {
 
 // Features that are still to be found are given their places too, so that no label ever moves.
 pub fn for_features(target: Target, marks: [Mark]) -> List<Label> {
-  arrange(marks.filter(mark => target.features.any(it => it != :body and mark.feature == it)))
+  arrange(
+    marks.filter(mark => target.features.any(it => it != :body and mark.subject == :feature(it)))
+  )
 }
 
 // One more label, which leaves the others where they are.

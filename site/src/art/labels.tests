@@ -17,7 +17,9 @@ test "in any sky, each circle is tied to a label that covers no feature or tie" 
   set_time_limit(120s)
   for target in catalog.targets(seed) {
     painted = painter.paint(painter.Order(target, 4))
-    marks = painted.marks.filter(it => target.features[1..].any(feature => it.feature == feature))
+    marks = painted.marks.filter(
+      it => target.features[1..].any(feature => it.subject == :feature(feature))
+    )
     labels = arrange(marks)
     for mark in marks {
       label = labels.first_where(it => it.mark == mark) else panic("a circle has no label")

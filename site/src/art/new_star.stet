@@ -36,7 +36,7 @@ pub fn locate(plate: Plate, labeled: [Label], first_night: Int) -> Mark? {
 
     // Labels may cover both ends of a thin galaxy, so later attempts stray further from its disc.
     astray = polar(0.004 * F64(attempt), turn)
-    Mark { feature: none, at: galaxy.to_plate(own) + astray, radius: circle_radius }
+    Mark { subject: :supernova, at: galaxy.to_plate(own) + astray, radius: circle_radius }
   })
 
   usable = places.filter(mark => {

@@ -20,10 +20,17 @@ pub Color is vector
 pub fn color(r: F64, g: F64, b: F64) -> Color { Color { r, g, b } }
 pub fn Color.mix(self, other: Color, share: F64) -> Color { self + (other - self) * share }
 
-// Where to draw a circle round a feature, or with none, round a supernova.
-pub data Mark { feature: Feature?, at: Point, radius: F64 }
+pub type Subject = feature(Feature) | supernova
 
-pub fn Mark.title(self) -> Str { @feature?.title else "Supernova" }
+// Where to draw a circle round something.
+pub data Mark { subject: Subject, at: Point, radius: F64 }
+
+pub fn Mark.title(self) -> Str {
+  match @subject {
+    :feature(feature) => feature.title
+    :supernova => "Supernova"
+  }
+}
 
 pub type Plate {
   pub readonly width: Int,
@@ -41,7 +48,7 @@ pub fn Plate.new(width: Int) -> Plate {
 }
 
 pub fn Plate.mark(edit self, feature: Feature, at: Point, radius: F64) {
-  @marks.push(Mark { feature, at, radius })
+  @marks.push(Mark { subject: :feature(feature), at, radius })
 }
 
 // Adds the light that `shade` gives for each point within `reach` of `center`.

@@ -569,7 +569,13 @@ pub fn Game.shining(self) -> read Supernova? {
   if star.shines_on(@night_number) { star } else { none }
 }
 
-pub fn Game.is_host(self, id: TargetId) -> Bool { @shining()?.host == id }
+// The same, if this target is its host.
+pub fn Game.shining_in(self, id: TargetId) -> read Supernova? {
+  star = try @shining()
+  if star.host == id { star } else { none }
+}
+
+pub fn Game.is_host(self, id: TargetId) -> Bool { @shining_in(id) is not none }
 
 // The one supernova that a target's picture shows.
 pub fn Game.pictured_supernova(self, id: TargetId) -> read Supernova? {

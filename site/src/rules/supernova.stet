@@ -17,6 +17,10 @@ const fewest_slots_up = 6
 // A light curve takes this long on each of them.
 pub const curve_minutes = 60
 
+// How much the light of each of its nights counts for, in twelfths. Those leave nothing to round,
+// even in a third of the sum.
+const weights = [12, 6, 3]
+
 pub table Prize | title: Str           | bounty: Int {
   caught        | "Supernova caught"   | 150
   light_curve   | "Light curve earned" | 75
@@ -79,14 +83,18 @@ pub fn Supernova.new(
 ) -> Supernova {
   require target.place.slots_up(nights[0]) > 0
 
-  // A third of what these would count for is 4, 2 and 1 twelfths of them.
   whole = nights.map(night => light.in_night(target.place, target.kind.glow, gear, night))
-  Supernova {
-    host,
-    rarity: target.rarity,
-    first_night,
-    goal: 4 * whole[0] + 2 * whole[1] + whole[2],
-  }
+  goal = counted(whole[0], whole[1], whole[2]) / 3
+  Supernova { host, rarity: target.rarity, first_night, goal }
+}
+
+// What the light of its three nights counts for.
+fn counted(first: Int, second: Int, third: Int) -> Int {
+  weights[0] * first + weights[1] * second + weights[2] * third
+}
+
+fn Supernova.counted_light(self) -> Int {
+  counted(@exposures[0].light, @exposures[1].light, @exposures[2].light)
 }
 
 pub fn Supernova.shines_on(self, night_number: Int) -> Bool {
@@ -96,15 +104,6 @@ pub fn Supernova.shines_on(self, night_number: Int) -> Bool {
 // It counts the night that's asked about.
 pub fn Supernova.nights_left(self, night_number: Int) -> Int {
   @first_night + shining_nights - night_number
-}
-
-// How much the light of each of its nights counts for, in twelfths. Those leave nothing to round.
-const weights = [12, 6, 3]
-
-fn Supernova.counted_light(self) -> Int {
-  weights[0] * @exposures[0].light
-    + weights[1] * @exposures[1].light
-    + weights[2] * @exposures[2].light
 }
 
 // The figure that the player is shown, which is rounded down.

@@ -126,6 +126,6 @@ fn from_supernova(game: Game, id: TargetId) -> Int {
     }
   }
 
-  star = game.shining() else return 0
-  if star.host == id { pursuit.by_dawn(game, star).earnings() - star.earnings() } else { 0 }
+  star = game.shining_in(id) else return 0
+  pursuit.by_dawn(game, star).earnings() - star.earnings()
 }

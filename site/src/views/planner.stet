@@ -80,7 +80,7 @@ view Row(game: Game, id: TargetId) {
             {words.kind_of(@picture)}
           }
         </small>
-        if game.shining() is some(star) and star.host == id {
+        if game.shining_in(id) is some(star) {
           <small id="supernova-mark" class="supernova">
             "Supernova, " <span>{words.nights_left(star, game.night_number)}</span>
           </small>

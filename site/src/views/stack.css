@@ -23,40 +23,6 @@ hgroup p { margin: 0; color: var(--muted-foreground); font-size: 0.82rem; line-h
   white-space: nowrap;
 }
 
-.circle { position: absolute; aspect-ratio: 1; translate: -50% -50%; pointer-events: none }
-
-.circle::before {
-  content: "";
-  position: absolute;
-  inset: 0;
-  border: 1px solid #7fdcb4b0;
-  border-radius: 50%;
-}
-
-/* A label, and the tie that runs from it back to its circle. */
-.circle :is(span, i) { position: absolute; top: var(--anchor-y); left: var(--anchor-x) }
-.circle i { height: 1px; background: var(--found); transform-origin: 0 50% }
-
-/* Even with enlarged text, a label fits on one of the lines of art/labels.stet. */
-.circle span {
-  padding: 0 5px;
-  border-radius: 4px;
-  background: #000a;
-  color: var(--found);
-  font-size: min(0.74rem, 3.8cqw);
-  line-height: 1.4;
-  white-space: nowrap;
-}
-
-@media (prefers-reduced-motion: no-preference) {
-  .circle { animation: fade-in 0.6s ease-out }
-  .circle::before { animation: close-in 0.6s ease-out }
-  .meter i { transition: width 0.4s }
-}
-
-@keyframes fade-in { from { opacity: 0 } }
-@keyframes close-in { from { scale: 2.2 } }
-
 .figures {
   display: grid;
   grid-template-columns: 1fr 1.2fr 1.2fr;
@@ -113,6 +79,10 @@ ul, ol { margin: 0; padding: 0; list-style: none }
 .meter i { position: absolute; inset-block: 0; background: var(--starlight) }
 .meter .planned { background: #f0c36d80 }
 .confirmed .meter i { background: var(--found) }
+
+@media (prefers-reduced-motion: no-preference) {
+  .meter i { transition: width 0.4s }
+}
 
 .pursuit { background: #ff9fd60d }
 .pursuit h3 { color: var(--supernova) }

@@ -1,7 +1,5 @@
 // One target's picture, with what has been found in it and what its prints will fetch.
 import icons { Icon }
-import ../art/labels { Label }
-import ../art/plate
 import ../observatory
 import ../rules/game { Game, TargetId }
 import ../rules/light
@@ -11,6 +9,7 @@ import ../rules/pursuit { Chance }
 import ../rules/supernova { Supernova }
 import ../rules/target { Edition, Feature, confidence }
 import ../words
+import ./circles { Circles }
 import ./photo { Photo, full_width }
 
 // What tonight holds for a picture.
@@ -19,23 +18,7 @@ data Prospect { light_by_dawn: Size, outlook: List<Size> }
 pub view Stack(game: Game, id: TargetId) {
   var shows_labels = true
   live picture = game.pictures[id]
-  live target = @picture.target
-  live arranged = labels.for_features(@target, photo.marks_of(@target))
-    .sorted_by(label => label.mark.feature?.clarity else 0)
   live supernova = game.pictured_supernova(id)
-  live caught_night = if @supernova is some(star) and star.is_caught() {
-    some(star.first_night)
-  } else {
-    none
-  }
-
-  live supernova_label = if @caught_night is some(night) {
-    photo.mark_of_supernova(@target, full_width, night)
-      .map(mark => labels.place_beside(mark, @arranged))
-  } else {
-    none
-  }
-
   live prospect = Prospect {
     light_by_dawn: planning.light_by_dawn(game, id),
     outlook: planning.outlook(game, id),
@@ -48,7 +31,7 @@ pub view Stack(game: Game, id: TargetId) {
         <h2>{@picture.title()}</h2>
         <p>"{words.kind_of(@picture)} · best in {words.best_month(@picture.target)}"</p>
       </hgroup>
-      if @picture.confirmed_count() > 1 or @caught_night is not none {
+      if @picture.confirmed_count() > 1 or (@supernova?.is_caught() else false) {
         <label class="labels">
           <input type="checkbox" role="switch" checked={edit @shows_labels}/>
           "Labels"
@@ -65,45 +48,16 @@ pub view Stack(game: Game, id: TargetId) {
         role="img"
         aria-label="{@picture.title()}, at a clarity of {words.tenths(@picture.clarity_tenths())}"
       />
-      if @shows_labels {
-        for label in @arranged key label.mark.title() {
-          if label.mark.feature is some(feature) and @picture.is_confirmed(feature) {
-            <Circle label={label}/>
-          }
-        }
-        if @supernova_label is some(label) { <Circle label={label}/> }
-      }
+      <Circles picture={@picture} supernova={@supernova} is_shown={@shows_labels}/>
       if @picture.light == 0 and observatory.shown_clarity == 0.0 {
         <p class="static">"Nothing but static, so far"</p>
       }
     </div>
     <Figures picture={@picture} prospect={@prospect}/>
-    if game.shining() is some(star) and star.host == id { <Pursuit game={game} star={star}/> }
+    if game.shining_in(id) is some(star) { <Pursuit game={game} star={star}/> }
     <Features picture={@picture} prospect={@prospect}/>
     <Prints picture={@picture} on.sell={observatory.sell_prints(id)}/>
   </section>
-}
-
-view Circle(label: Label) {
-  live mark = label.mark
-  live reach = label.anchor() - @mark.at
-
-  <div
-    class="circle"
-    style.left="{50.0 + 50.0 * @mark.at.x / plate.aspect}%"
-    style.top="{50.0 + 50.0 * @mark.at.y}%"
-    style.height="{100.0 * @mark.radius}%"
-    style.--anchor-x="{50.0 + 50.0 * @reach.x / @mark.radius}%"
-    style.--anchor-y="{50.0 + 50.0 * @reach.y / @mark.radius}%"
-  >
-    <i
-      style.width="{50.0 * label.tie_length() / @mark.radius}%"
-      style.rotate="{(-@reach.y).atan2(-@reach.x)}rad"
-    ></i>
-    <span style.translate="{-100.0 * label.anchor_share().x}% {-100.0 * label.anchor_share().y}%">
-      {@mark.title()}
-    </span>
-  </div>
 }
 
 view Figures(picture: Picture, prospect: Prospect) {
