@@ -63,17 +63,18 @@ pub type Game {
   claim every entry in @logbook { entry.id < @pictures.size }
   // The logbook has one line for each confirmed feature, at its bounty, and none for any other.
   claim every entry in @logbook { is_earned(entry, @pictures[entry.id], @supernovae) }
-  // allow(slow-guard): a sky has 18 pictures, and a logbook ends at about 160 lines.
+  // allow(slow-guard): the logbook never ends, but it's read just once for each of a sky's features.
   claim every id, picture in @pictures {
     every feature in picture.target.features {
       times_paid(@logbook, id, feature) == if picture.is_confirmed(feature) { 1 } else { 0 }
     }
   }
   // Its sales of each picture add up to one price for each edition that's been sold.
-  // allow(slow-guard): as above.
+  // allow(slow-guard): it's read just once for each of a sky's 18 pictures.
   claim every id, picture in @pictures { sales_logged(@logbook, id) == picture.print_sales() }
-  // It has one line for each prize that a supernova has won, and none for any other.
-  // allow(slow-guard): there's one supernova in four nights, and it has two lines at most.
+  // It has one line for each prize that a supernova has won, and none for any other. Supernovae
+  // never stop, so the time to check this grows with the square of the nights.
+  // allow(slow-guard): a save from night 10,000 still opens in about half a second.
   claim every number, star in @supernovae {
     every prize in Prize.all {
       times_won(@logbook, number, prize) == if star.has_won(prize) { 1 } else { 0 }
@@ -335,41 +336,60 @@ pub fn Game.pass_slot(edit self) {
   if @bookings[slot] is some(id) {
     gained = @forecast(id, slot)
     is_host = @is_host(id)
-    confirmed = @pictures[id].expose(gained)
-    prove @pictures[id].confirmed_count() >= (old self).pictures[id].confirmed_count()
-    target = @pictures[id].target
-    @cash += confirmed.sum(feature => target.bounty(feature))
-    night_number = @night_number
-    lines = confirmed.map(feature => {
-      Entry { night_number, id, event: :confirmed(feature), pay: target.bounty(feature) }
-    })
-
-    prove every feature: Feature {
-      times_paid(lines, id, feature) == confirmed.count(it => it == feature)
-    }
-
-    prove every other in 0..@pictures.size {
-      every feature: Feature { other == id or times_paid(lines, other, feature) == 0 }
-    }
-
-    prove every other in 0..@pictures.size { sales_logged(lines, other) == 0 }
-    prove every number: Size {
-      every prize: Prize { times_won(lines, number, prize) == 0 }
-    }
-
-    @logbook += lines
+    found = expose_picture(edit @pictures[id], id, @night_number, gained)
+    @cash += found.sum(entry => entry.pay)
+    @logbook += found
     if is_host {
       number = @supernovae.size - 1
-      prove gained <= 30 * most_light_in_minute
-      prove @supernovae[number].exposures[night_number - @supernovae[number].first_night].minutes
-        <= 30 * slot
-      won = expose_supernova(edit @supernovae[number], number, night_number, gained)
+      won = expose_supernova(edit @supernovae[number], number, @night_number, gained)
       @cash += won.sum(entry => entry.pay)
       @logbook += won
     }
   }
 
   @slots_passed = slot + 1
+}
+
+// Stacks a slot's exposure on a picture, and returns a logbook line for each feature that it
+// confirms.
+fn expose_picture(
+  edit picture: Picture,
+  id: TargetId,
+  night_number: Int,
+  gained: Size,
+) -> List<Entry> {
+  spec was = old picture
+  claim picture.light == was.light + gained and picture.minutes == was.minutes + 30
+  claim identical(picture.target, was.target) and picture.print_sales() == was.print_sales()
+  claim picture.confirmed_count() >= was.confirmed_count()
+  claim picture.earnings() == was.earnings() + result.sum(entry => entry.pay)
+  claim result.sum(entry => entry.pay) >= 0
+  claim every feature in picture.target.features {
+    is_new = picture.is_confirmed(feature) and not was.is_confirmed(feature)
+    times_paid(result, id, feature) == if is_new { 1 } else { 0 }
+  }
+
+  claim every other: Int {
+    sales_logged(result, other) == 0
+      and every feature: Feature { other == id or times_paid(result, other, feature) == 0 }
+  }
+
+  claim every number: Size {
+    every prize: Prize { times_won(result, number, prize) == 0 }
+  }
+
+  claim every entry in result {
+    entry.id == id
+      and entry.night_number == night_number
+      and any feature in picture.target.features {
+        entry.event == :confirmed(feature) and entry.pay == picture.target.bounty(feature)
+      }
+  }
+
+  confirmed = picture.expose(gained)
+  confirmed.map(feature => {
+    Entry { night_number, id, event: :confirmed(feature), pay: picture.target.bounty(feature) }
+  })
 }
 
 // Counts a slot's exposure for a supernova, and returns a logbook line for each prize that it wins.
@@ -445,14 +465,13 @@ pub fn Game.can_buy(self, model: Model) -> Bool {
 }
 
 pub fn Game.buy(edit self, model: Model) {
-  claim identical(@pictures, old @pictures)
   claim if (old self).can_buy(model) {
     @cash == old @cash - model.price and @gear.fitted(model.part) == model
   } else {
     identical(self, old self)
   }
 
-  // The other two parts stay as they were, and so does all but the gear and the money.
+  // The other two parts stay as they were, and so do the pictures and all else but the money.
   claim every part: Part {
     part == model.part or @gear.fitted(part) == (old self).gear.fitted(part)
   }

@@ -11,14 +11,6 @@ pub fn outlook(game: Game, id: TargetId) -> List<Size> {
 
 // The slots that are still to come and belong to `owner`, or with none, to nobody.
 pub fn slots_of(game: Game, owner: TargetId?) -> List<Int> {
-  claim every slot in result {
-    game.slots_passed <= slot < game.bookings.size and game.bookings[slot] == owner
-  }
-
-  claim every slot in game.slots_passed..game.bookings.size {
-    game.bookings[slot] != owner or result.has(slot)
-  }
-
   claim result == range_list(game.slots_passed, game.bookings.size)
     .filter(slot => game.bookings[slot] == owner)
 

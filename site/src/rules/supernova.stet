@@ -83,18 +83,10 @@ pub fn Supernova.new(
 ) -> Supernova {
   require target.place.slots_up(nights[0]) > 0
 
+  // The goal is a third of what all three nights would count for.
   whole = nights.map(night => light.in_night(target.place, target.kind.glow, gear, night))
-  goal = counted(whole[0], whole[1], whole[2]) / 3
+  goal = (weights[0] * whole[0] + weights[1] * whole[1] + weights[2] * whole[2]) / 3
   Supernova { host, rarity: target.rarity, first_night, goal }
-}
-
-// What the light of its three nights counts for.
-fn counted(first: Int, second: Int, third: Int) -> Int {
-  weights[0] * first + weights[1] * second + weights[2] * third
-}
-
-fn Supernova.counted_light(self) -> Int {
-  counted(@exposures[0].light, @exposures[1].light, @exposures[2].light)
 }
 
 pub fn Supernova.shines_on(self, night_number: Int) -> Bool {
@@ -104,6 +96,12 @@ pub fn Supernova.shines_on(self, night_number: Int) -> Bool {
 // It counts the night that's asked about.
 pub fn Supernova.nights_left(self, night_number: Int) -> Int {
   @first_night + shining_nights - night_number
+}
+
+fn Supernova.counted_light(self) -> Int {
+  weights[0] * @exposures[0].light
+    + weights[1] * @exposures[1].light
+    + weights[2] * @exposures[2].light
 }
 
 // The figure that the player is shown, which is rounded down.
