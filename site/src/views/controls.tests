@@ -1,7 +1,7 @@
 import json
 import test_tabs { BrowserTab, becomes_true, css, open_tab, wait }
 import ../helpers {
-  Spot, middle, on_show, open_game, open_on_laptop, press_twice, run_to_dawn, saved_game,
+  Spot, middle, on_show, open_game, open_on_laptop, press, press_twice, run_to_dawn, saved_game,
 }
 import ../rules/games { known_game, late_game }
 import ../rules/player { observe }
@@ -136,14 +136,6 @@ test "late in a game, dawn reports just that night's finds, and each sale is of 
   expect standing(tab)[1] == "$3,530"
 }
 
-test "a small phone shows the whole of the button that starts the night" {
-  set_time_limit(60s)
-  tab = open_game(known_game())
-  tab.resize(320, 640)
-  button = tab.bounding_box("Start observing")
-  expect button.x + button.width <= 320.0
-}
-
 fn do_buttons_fit(tab: BrowserTab, width: Int) -> Bool {
   tab.resize(width, 640)
   buttons = tab.bounding_boxes(css(".controls button"))
@@ -155,11 +147,11 @@ fn do_buttons_fit(tab: BrowserTab, width: Int) -> Bool {
 test "at every stage of a night, its buttons and their words fit a window of any width" {
   set_time_limit(120s)
   tab = open_game(known_game())
-  stages = ["Fill the night", "Start observing", "Skip to dawn", "Next clear night"]
-  for button in stages {
-    wait(500ms)
-    tab.click(button)
-    expect [320, 360, 560, 960].filter(width => not do_buttons_fit(tab, width)) == []
+  widths = [320, 360, 560, 960]
+  expect widths.filter(width => not do_buttons_fit(tab, width)) == []
+  for button in ["Fill the night", "Start observing", "Skip to dawn", "Next clear night"] {
+    press(tab, button)
+    expect widths.filter(width => not do_buttons_fit(tab, width)) == []
   }
 }
 

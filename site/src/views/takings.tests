@@ -165,47 +165,19 @@ test "nothing moves when the last booked half hour goes by, in a night that's st
   }
 }
 
-test "a figure in the thousands fits between its buttons, and leaves a name the room that it had" {
-  set_time_limit(240s)
-  var game = after_greedy_nights(27)
-  planning.fill_night(edit game, 16)
-  tab = open_game(game)
-  expect figures(tab)[1..] == ["+$1,408"] and total(tab) == ["Expect $1,408 by dawn"]
-
-  // The room for a name was measured before the chart had figures.
-  for (width, room) in [(320, 91.5), (600, 124.3), (1366, 150.0)] {
-    tab.resize(width, 800)
-    parts = tab.bounding_boxes(css(".stepper:has(.expected) :is(button, .booked, .expected)"))
-    expect are_apart(parts)
-    expect tab.bounding_boxes(css(".target strong")).all(name => name.width >= room)
-    expect ["html", ".controls p"].all(part => not tab.overflows_horizontally(css(part)))
-  }
-}
+const booked_stepper = ".stepper:has(.expected) :is(button, .booked, .expected)"
 
 // How far a booked row's hours and figure keep from the nearer of its − and +.
 fn clearance(tab: BrowserTab) -> F64 {
-  [less, hours, figure, more] = tab.bounding_boxes(
-    css(".stepper:has(.expected) :is(button, .booked, .expected)")
-  ) else panic("just one row should be booked")
+  [less, hours, figure, more] =
+    tab.bounding_boxes(css(booked_stepper)) else panic("just one row should be booked")
   min(
     min(hours.x, figure.x) - (less.x + less.width),
     more.x - max(hours.x + hours.width, figure.x + figure.width),
   )
 }
 
-test "on a tablet, a figure in the thousands is clear of − and +" {
-  set_time_limit(240s)
-  tab = open_game(after_greedy_nights(27), pointer: :finger)
-  tab.resize(1024, 768)
-  for _ in 0..2 { tab.tap("Another hour on Moth Cluster") }
-  expect figures(tab) == ["Moth Cluster", "+$1,408"]
-  for (width, height) in [(1024, 768), (600, 900), (844, 390), (1180, 820)] {
-    tab.resize(width, height)
-    expect clearance(tab) >= 2.0
-  }
-}
-
-// The room that a name had before the figures were made to fit a touch screen.
+// The least room that a name must have, in each of the chart's three layouts.
 fn room_for_name(chart_width: F64) -> F64 {
   if chart_width < 540.0 {
     chart_width - 210.4
@@ -217,31 +189,46 @@ fn room_for_name(chart_width: F64) -> F64 {
 }
 
 // These are either side of each change in the chart's layout, and in the page's.
-const turning_widths = [320, 390, 557, 558, 680, 959, 960, 980, 982, 1255, 1256, 1366, 1920]
+const turning_widths = [320, 390, 557, 558, 600, 680, 959, 960, 980, 982, 1255, 1256, 1366, 1920]
 
-test "with a finger or a mouse, at any width, the longest figure and hours have room" {
+// Three tablets, and a phone on its side.
+const touch_windows: List<(Int, Int)> = [(1024, 768), (600, 900), (1180, 820), (844, 390)]
+
+test "with a finger or a mouse, in any window, a figure in the thousands has room, as has a name" {
   set_time_limit(240s)
   pointer = each(Pointer.all)
-  var game = after_greedy_nights(27)
-  planning.fill_night(edit game, 16)
-  tab = open_game(game, pointer: pointer)
-  expect figures(tab)[1..] == ["+$1,408"]
-  for width in turning_widths {
-    tab.resize(width, 800)
-    expect (width, clearance(tab) >= 2.0) == (width, true)
-    expect not tab.overflows_horizontally(css("html"))
-    side = if pointer == :finger { 36.0 } else { 26.0 }
-    expect tab.bounding_boxes(css(".stepper button")).all(it => min(it.width, it.height) >= side)
-    room = room_for_name(tab.bounding_box(css(".planner")).width)
-    expect tab.bounding_boxes(css(".target strong")).all(name => name.width >= room)
-  }
+  tab = open_game(after_greedy_nights(27), pointer: pointer)
+  tab.resize(1024, 768)
+  more = "Another hour on Moth Cluster"
 
-  // Digits are all one width, and no night's hours are written longer than these.
-  var long = known_game()
-  while long.night.dark_minutes() < 12 * 60 { long.begin_next_night() }
-  id = planning.rows(long).max_by(it => planning.openings(long, it).size) else panic("none is up")
-  for slot in planning.openings(long, id)[..21] { long.book(id, slot) }
-  tab.store(:local, "observatory", json.encode(long))
+  // Two hours earn all that the whole night does.
+  for buttons in [[more, more].list(), ["Fill the night"]] {
+    for button in buttons {
+      if pointer == :finger { tab.tap(button) } else { tab.click(button) }
+    }
+
+    expect figures(tab) == ["Moth Cluster", "+$1,408"] and total(tab) == ["Expect $1,408 by dawn"]
+    for (width, height) in touch_windows + turning_widths.map(it => (it, 800)).list() {
+      tab.resize(width, height)
+      expect (width, clearance(tab) >= 2.0) == (width, true)
+      expect are_apart(tab.bounding_boxes(css(booked_stepper)))
+      expect ["html", ".controls p"].all(part => not tab.overflows_horizontally(css(part)))
+      side = if pointer == :finger { 36.0 } else { 26.0 }
+      expect tab.bounding_boxes(css(".stepper button")).all(it => min(it.width, it.height) >= side)
+      room = room_for_name(tab.bounding_box(css(".planner")).width)
+      expect tab.bounding_boxes(css(".target strong")).all(name => name.width >= room)
+    }
+  }
+}
+
+// Digits are all one width, and no night's hours are written longer than these.
+test "with a finger or a mouse, at any width, the longest hours have room" {
+  set_time_limit(240s)
+  var game = known_game()
+  while game.night.dark_minutes() < 12 * 60 { game.begin_next_night() }
+  id = planning.rows(game).max_by(it => planning.openings(game, it).size) else panic("none is up")
+  for slot in planning.openings(game, id)[..21] { game.book(id, slot) }
+  tab = open_game(game, pointer: each(Pointer.all))
   expect tab.texts(css(".booked.some")) == ["10½ h"]
   for width in turning_widths {
     tab.resize(width, 800)
