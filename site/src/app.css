@@ -8,6 +8,7 @@ h1 { margin: 0; font-size: 1.5rem; font-style: italic }
 .standing dd { margin: 0; font-size: 1.15rem }
 .cash { color: var(--gold) }
 
+/* views/presses.stet sets --headroom, to hold the chart still. */
 .tonight {
   display: grid;
   grid-template-columns: minmax(0, 5fr) minmax(0, 7fr);
@@ -16,8 +17,16 @@ h1 { margin: 0; font-size: 1.5rem; font-style: italic }
   padding-top: var(--headroom);
 }
 
-.picture { position: sticky; top: calc(var(--news-height) + min(0px, 100dvh - 800px)) }
-.picture:has(:global(.pursuit)) { top: calc(var(--news-height) + min(0px, 100dvh - 920px)) }
+/* The picture's panel sticks under the news. A window that's too short for it lets it scroll on by
+   the difference, to bring its foot into view. The panel is 780px high with five features in a
+   window that's 1366px wide, and a supernova adds 120px. These heights are a little more. */
+.picture {
+  --panel-height: 800px;
+  position: sticky;
+  top: calc(var(--news-height) + min(0px, 100dvh - var(--panel-height)));
+}
+
+.picture:has(:global(.pursuit)) { --panel-height: 920px }
 
 header :global([role="tablist"]) { margin: 0; border: 0; box-shadow: none }
 main :global([role="tabpanel"]) { margin: 0; padding: 0 }

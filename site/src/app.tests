@@ -81,6 +81,14 @@ test "a new sky replaces the game only if that's confirmed" {
   expect saved_game(tab).pictures[0].target != game.pictures[0].target
 }
 
+test "a new sky opens on its first row, whichever picture was on show" {
+  set_time_limit(60s)
+  tab = open_game(known_game())
+  tab.click("Show Hare Nebula")
+  start_over(tab)
+  expect saved_game(tab).seed != 1 and on_show(tab) == tab.texts(css(".target strong"))[0]
+}
+
 test "Escape declines to start over, and a yes stops the night that another tab is running" {
   set_time_limit(120s)
   var game = known_game()

@@ -58,9 +58,14 @@ pub live shown_clarity = @game.pictures[@selected].clarity(
   coming: F64(@arriving_light) * (@slot_progress * redraws_in_slot).floor() / redraws_in_slot
 )
 
+// In every sky this is the first night's first row.
+const famous_spiral: TargetId = 0
+
 pub fn start_over() {
   pause()
-  select(0)
+
+  // Otherwise the new sky would open on whichever target has the old one's place in the Gallery.
+  select(famous_spiral)
   archive.erase()
 }
 
@@ -126,7 +131,7 @@ pub fn begin_next_night() {
 
 // Whichever tab began it, a new night shows the host of a star that has just exploded, and
 // otherwise keeps the picture if its target has a row.
-task show_rising_target {
+task choose_picture_for_new_night {
   restart on @game.seed, @game.night
 
   // Nothing has been chosen when the page opens, and that isn't a new night.

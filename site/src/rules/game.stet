@@ -210,6 +210,7 @@ spec fn Game.is_fresh_night(self) -> Bool {
   @slots_passed == 0 and every booking in @bookings { booking is none }
 }
 
+// Of the whole night, for every target, whether or not they've gone by.
 pub fn Game.booked_minutes(self) -> Int {
   // With the half hours that are free, it makes up the whole night.
   claim result + 30 * @bookings.count(it => it is none) == 30 * @bookings.size

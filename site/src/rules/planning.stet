@@ -5,7 +5,7 @@ import ./game { Game, TargetId }
 const slots_in_hour = 60 / slot_minutes
 
 // The light that a target would get from each of tonight's slots.
-pub fn outlook(game: Game, id: TargetId) -> List<Size> {
+pub fn light_by_slot(game: Game, id: TargetId) -> List<Size> {
   List.filled_by(game.bookings.size, slot => game.forecast(id, slot))
 }
 
@@ -31,7 +31,7 @@ pub fn has_work_left(game: Game) -> Bool {
 
 // The free slots that a target could have, best first.
 pub fn openings(game: Game, id: TargetId) -> List<Int> {
-  worth = outlook(game, id)
+  worth = light_by_slot(game, id)
   slots_of(game, none).filter(slot => worth[slot] > 0).sorted_by(slot => -worth[slot])
 }
 
@@ -64,7 +64,7 @@ pub fn add_hour(edit game: Game, id: TargetId) {
 pub fn remove_hour(edit game: Game, id: TargetId) {
   claim only_moves(old game, game, id, none)
 
-  worth = outlook(game, id)
+  worth = light_by_slot(game, id)
   var slots = slots_of(game, id).sorted_by(slot => (worth[slot], -slot))
   slots.truncate(slots_in_hour)
   for slot in slots { game.release(slot) }
@@ -102,14 +102,14 @@ pub fn clear_night(edit game: Game) {
 }
 
 // What a target's bookings will give it, from now until some slot begins.
-pub spec fn booked_light(game: Game, id: TargetId, end: Int) -> Int {
+pub spec fn light_to_come(game: Game, id: TargetId, end: Int) -> Int {
   opaque
 
   range_list(game.slots_passed, end)
     .sum(slot => if game.bookings[slot] == id { game.forecast(id, slot) } else { 0 })
 }
 
-pub spec fn booked_minutes(game: Game, id: TargetId, end: Int) -> Int {
+pub spec fn minutes_to_come(game: Game, id: TargetId, end: Int) -> Int {
   opaque
 
   30 * range_list(game.slots_passed, end).count(slot => game.bookings[slot] == id)
@@ -117,15 +117,15 @@ pub spec fn booked_minutes(game: Game, id: TargetId, end: Int) -> Int {
 
 // The light that a picture will have at dawn, if the bookings stand.
 pub fn light_by_dawn(game: Game, id: TargetId) -> Size {
-  claim result == game.pictures[id].light + booked_light(game, id, game.bookings.size)
+  claim result == game.pictures[id].light + light_to_come(game, id, game.bookings.size)
 
   game.pictures[id].light + slots_of(game, id).sum(slot => game.forecast(id, slot))
 }
 
-// How long it would take to gather some light on nights with this outlook, using the best slots
-// first. It's none if the target doesn't rise.
-pub fn minutes_to_gather(light: Size, outlook: [Size]) -> Int? {
-  worths = outlook.filter(worth => worth > 0).sorted().reversed()
+// How long it would take to gather some light on nights whose slots each give this much, using
+// the best first. It's none if the target doesn't rise.
+pub fn minutes_to_gather(light: Size, light_by_slot: [Size]) -> Int? {
+  worths = light_by_slot.filter(worth => worth > 0).sorted().reversed()
   if worths.is_empty() { return none }
   var slots = light / worths.sum() * worths.size, missing: Int = light % worths.sum()
   for worth in worths {
@@ -153,7 +153,10 @@ pub fn listed(game: Game) -> List<TargetId> {
   }
 
   ids.sorted_by(
-    id => (not game.is_host(id), game.pictures[id].is_complete() and not has_news(game, id))
+    id => (
+      not game.is_host(id),
+      game.pictures[id].is_complete() and not has_discovery_tonight(game, id),
+    )
   )
 }
 
@@ -169,7 +172,7 @@ pub fn opening_target(game: Game) -> TargetId {
   rows(game).first() else 0
 }
 
-fn has_news(game: Game, id: TargetId) -> Bool {
+fn has_discovery_tonight(game: Game, id: TargetId) -> Bool {
   game.logbook.any(entry => {
     entry.id == id and entry.night_number == game.night_number and entry.event is :confirmed(_)
   })

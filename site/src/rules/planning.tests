@@ -3,7 +3,7 @@ import ./player { finish_night, observe, play_greedy_night }
 
 test "an hour is added where the target is highest, and taken from where it's lowest" {
   var game = Game(1)
-  worth = outlook(game, 0)
+  worth = light_by_slot(game, 0)
   add_hour(edit game, 0)
   first_hour = slots_of(game, 0)
   expect first_hour.map(slot => worth[slot]).sorted() == worth.sorted()[16..]

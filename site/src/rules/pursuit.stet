@@ -10,15 +10,15 @@ pub fn by_dawn(game: Game, take star: Supernova) -> Supernova {
   claim result.has_gained(
     old star,
     game.night_number,
-    planning.booked_light(game, old star.host, game.bookings.size),
-    planning.booked_minutes(game, old star.host, game.bookings.size),
+    planning.light_to_come(game, old star.host, game.bookings.size),
+    planning.minutes_to_come(game, old star.host, game.bookings.size),
   )
 
   spec was = star
   slots = planning.slots_of(game, star.host)
   prove slots.sum(it => game.forecast(was.host, it))
-    == planning.booked_light(game, was.host, game.bookings.size)
-  prove 30 * slots.size == planning.booked_minutes(game, was.host, game.bookings.size)
+    == planning.light_to_come(game, was.host, game.bookings.size)
+  prove 30 * slots.size == planning.minutes_to_come(game, was.host, game.bookings.size)
   for at, slot in slots {
     invariant star.has_gained(
       was,
@@ -50,7 +50,7 @@ pub fn at_most(game: Game, take star: Supernova, gear: Gear) -> Supernova {
 // It takes the best of tonight's remaining half hours, free or not, and is none if they won't do.
 pub fn minutes_to_catch(game: Game, star: Supernova) -> Int? {
   missing = star.light_to_catch(game.night_number)
-  remaining = planning.outlook(game, star.host)[game.slots_passed..].list()
+  remaining = planning.light_by_slot(game, star.host)[game.slots_passed..].list()
   if missing > remaining.sum() { return none }
   planning.minutes_to_gather(missing, remaining)
 }

@@ -207,14 +207,14 @@ data Modeled {
 const shares = [1.0, 0.5, 0.25]
 
 // Each half hour's light, on tonight and the next two nights, found by sleeping through them.
-fn three_outlooks(take game: Game, id: Size) -> List<List<Size>> {
-  var outlooks = List<List<Size>>()
+fn three_nights_of_light(take game: Game, id: Size) -> List<List<Size>> {
+  var nights = List<List<Size>>()
   for _ in 0..3 {
-    outlooks.push(planning.outlook(game, id))
+    nights.push(planning.light_by_slot(game, id))
     game.begin_next_night()
   }
 
-  outlooks
+  nights
 }
 
 fn modeled_at_dusk(game: Game, earlier: [Modeled]) -> Modeled? {
@@ -222,9 +222,9 @@ fn modeled_at_dusk(game: Game, earlier: [Modeled]) -> Modeled? {
   var choices = List<Modeled>()
   for host, picture in game.pictures {
     if not ["Galaxy", "Pair", "Cluster"].any(word => picture.title().ends_with(word)) { continue }
-    outlooks = three_outlooks(game, host)
-    if outlooks.any(night => night.count(light => light > 0) < 6) { continue }
-    all_light = [0, 1, 2].sum(age => shares[age] * F64(outlooks[age].sum()))
+    nights = three_nights_of_light(game, host)
+    if nights.any(night => night.count(light => light > 0) < 6) { continue }
+    all_light = [0, 1, 2].sum(age => shares[age] * F64(nights[age].sum()))
     choices.push(Modeled { host, first_night: game.night_number, all_light })
   }
 

@@ -47,7 +47,7 @@ pub fn total(game: Game) -> Int? {
 pub spec fn is_covered(amount: Int, game: Game, id: TargetId) -> Bool {
   picture = game.pictures[id]
   (target, light) =
-    (picture.target, picture.light + planning.booked_light(game, id, game.bookings.size))
+    (picture.target, picture.light + planning.light_to_come(game, id, game.bookings.size))
   gain = bounties_at(target, light)
     + prices_at(target, light)
     - bounties_at(target, picture.light)
@@ -63,8 +63,8 @@ pub spec fn is_at_dawn(later: Supernova, now: Supernova, game: Game) -> Bool {
   later.has_gained(
     now,
     game.night_number,
-    planning.booked_light(game, now.host, game.bookings.size),
-    planning.booked_minutes(game, now.host, game.bookings.size),
+    planning.light_to_come(game, now.host, game.bookings.size),
+    planning.minutes_to_come(game, now.host, game.bookings.size),
   )
 }
 

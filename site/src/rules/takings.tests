@@ -1,4 +1,4 @@
-import ./dependable
+import ./row_figures_proof
 import ./games { after_greedy_nights, forged, known_game, late_game }
 import ./gear { Model }
 import ./player { finish_night, observe, play_greedy_night, sleep_until }
@@ -148,5 +148,5 @@ test "the proof's night is one that pays" {
   var game = known_game()
   sleep_until(edit game, 4)
   for _ in 0..5 { planning.add_hour(edit game, saffron) }
-  expect dependable.read_row_and_run(edit game, saffron) == 290 and wealth(game) == 290
+  expect row_figures_proof.read_row_and_run(edit game, saffron) == 290 and wealth(game) == 290
 }

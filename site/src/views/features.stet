@@ -7,7 +7,7 @@ import ./bounty { Signal, SignalRow }
 import ./section { Section }
 
 // What tonight holds for a picture.
-pub data Prospect { light_by_dawn: Size, outlook: List<Size> }
+pub data Prospect { light_by_dawn: Size, light_by_slot: List<Size> }
 
 pub view Features(picture: Picture, prospect: Prospect) {
   live listed = picture.target.features.filter(it => picture.is_listed(it))
@@ -45,6 +45,6 @@ view FeatureRow(picture: Picture, feature: Feature, prospect: Prospect) {
 
 fn time_needed(picture: Picture, feature: Feature, prospect: Prospect) -> Text {
   missing = picture.target.light_for(feature.clarity) - picture.light
-  minutes = planning.minutes_to_gather(missing, prospect.outlook) else return "Not up"
+  minutes = planning.minutes_to_gather(missing, prospect.light_by_slot) else return "Not up"
   "Needs {words.hours(minutes)}"
 }

@@ -17,7 +17,7 @@ pub view Stack(game: Game, id: TargetId) {
   live supernova = game.pictured_supernova(id)
   live prospect = Prospect {
     light_by_dawn: planning.light_by_dawn(game, id),
-    outlook: planning.outlook(game, id),
+    light_by_slot: planning.light_by_slot(game, id),
   }
 
   <section class="panel stack-panel" aria-label="Picture">
@@ -60,7 +60,7 @@ view Figures(picture: Picture, prospect: Prospect) {
   live by_dawn = light.clarity_tenths(prospect.light_by_dawn, picture.target.faintness)
 
   // Twice the clarity is four times the light, of which one part is already in hand.
-  live to_double = planning.minutes_to_gather(3 * picture.light, prospect.outlook)
+  live to_double = planning.minutes_to_gather(3 * picture.light, prospect.light_by_slot)
 
   <dl class="figures">
     <div><dt>"Exposed for"</dt><dd>{words.hours(picture.minutes)}</dd></div>

@@ -15,7 +15,7 @@ pub view Strip(game: Game, id: TargetId) {
   // Nothing is booked until the pointer is let go, since a finger may turn out to be scrolling.
   // Only a mouse shows the target any sooner.
   var drag: Drag? = none
-  live outlook = planning.outlook(game, id)
+  live light_by_slot = planning.light_by_slot(game, id)
   live shown = with_drag(game, @drag?.slots)
 
   // The half hour that the keyboard is on. The next night may be too short to have it.
@@ -95,7 +95,7 @@ pub view Strip(game: Game, id: TargetId) {
     on.pointerup={if let_go(event) is some(slots) { presses.act_on(:sweep(slots)) }}
     on.pointercancel={_ = let_go(event)}
   >
-    for slot, worth in @outlook key slot {
+    for slot, worth in @light_by_slot key slot {
       owner = @shown[slot]
       percent = 100 * worth / light.at_best(game.gear)
       <span

@@ -2,7 +2,7 @@
 // and none of it is in the page.
 import ./game { Game, TargetId }
 import ./picture { Picture }
-import ./planning { booked_light, booked_minutes }
+import ./planning { light_to_come, minutes_to_come }
 import ./takings { bounties_at, has_no_surprises, is_at_dawn, is_covered, prices_at }
 
 // All that a target and its supernovae have paid, and what its prints are on sale for.
@@ -25,15 +25,15 @@ spec fn has_run(before: Game, after: Game) -> Bool {
     and after.supernovae.size == before.supernovae.size
     and every id, was in before.pictures {
       identical(after.pictures[id].target, was.target)
-        and after.pictures[id].light == was.light + booked_light(before, id, after.slots_passed)
+        and after.pictures[id].light == was.light + light_to_come(before, id, after.slots_passed)
         and after.pictures[id].print_sales() == was.print_sales()
     }
     and every number, was in before.supernovae {
       after.supernovae[number].has_gained(
         was,
         before.night_number,
-        booked_light(before, was.host, after.slots_passed),
-        booked_minutes(before, was.host, after.slots_passed),
+        light_to_come(before, was.host, after.slots_passed),
+        minutes_to_come(before, was.host, after.slots_passed),
       )
     }
 }
@@ -50,17 +50,17 @@ fn run_to_dawn(edit game: Game) {
     game.pass_slot()
     prove every id in 0..game.pictures.size {
       is_booked = start.bookings[slot] == id
-      booked_light(start, id, slot + 1)
-          == booked_light(start, id, slot) + (if is_booked { start.forecast(id, slot) } else { 0 })
-        and booked_minutes(start, id, slot + 1)
-          == booked_minutes(start, id, slot) + (if is_booked { 30 } else { 0 })
+      light_to_come(start, id, slot + 1)
+          == light_to_come(start, id, slot) + (if is_booked { start.forecast(id, slot) } else { 0 })
+        and minutes_to_come(start, id, slot + 1)
+          == minutes_to_come(start, id, slot) + (if is_booked { 30 } else { 0 })
     }
 
     prove every id in 0..game.pictures.size {
       game.pictures[id].light - before.pictures[id].light
-          == booked_light(start, id, slot + 1) - booked_light(start, id, slot)
+          == light_to_come(start, id, slot + 1) - light_to_come(start, id, slot)
         and game.pictures[id].minutes - before.pictures[id].minutes
-          == booked_minutes(start, id, slot + 1) - booked_minutes(start, id, slot)
+          == minutes_to_come(start, id, slot + 1) - minutes_to_come(start, id, slot)
     }
   }
 }
@@ -111,7 +111,7 @@ pub fn read_row_and_run(edit game: Game, id: TargetId) -> Int? {
   proof only_last_gains(start, game, id)
   spec was = start.pictures[id]
   spec now = game.pictures[id]
-  spec light = was.light + booked_light(start, id, start.bookings.size)
+  spec light = was.light + light_to_come(start, id, start.bookings.size)
   prove now.light == light and identical(now.target, was.target)
   prove now.earnings() + now.offer()
     == bounties_at(was.target, light) + prices_at(was.target, light)
