@@ -1,6 +1,6 @@
 import json
-import test_tabs { BrowserTab, css, open_blank_tab, open_tab, role, wait }
-import ./helpers { on_show, open_game, press, saved_game }
+import test_tabs { BrowserTab, becomes_true, css, open_blank_tab, open_tab, role, wait }
+import ./helpers { on_show, open_game, press, saved_game, savings }
 import ./rules/game { Game }
 import ./rules/games { after_greedy_nights, forged, known_game, late_game }
 import ./rules/player { observe, play_greedy_night, sleep_until }
@@ -16,6 +16,21 @@ test "the guide greets a first visit, and afterward waits to be asked for" {
   expect not tab.is_visible("Go outside") and tab.is_enabled("Start observing")
   tab.click("How to play")
   expect tab.is_visible("Go outside")
+}
+
+test "README.md's first night goes as it says, on a first visit" {
+  set_time_limit(120s)
+  tab = open_tab("/")
+  tab.set_frame_rate(4)
+  tab.click("Go outside")
+  press(tab, "Another hour on {tab.texts(css(".target strong"))[0]}")
+  expect tab.texts(css(".axis + .target :is(.booked, .expected)")) == ["1 h", "+$22 by dawn"]
+  tab.click("Start observing")
+  expect becomes_true(30s, () => tab.is_visible("1 discovery paid $10."))
+  tab.click("Sell all prints for $12")
+  expect savings(tab) == "$22"
+  for button in ["Next clear night", "Fill the night"] { press(tab, button) }
+  expect saved_game(tab).night_number == 2 and tab.is_enabled("Start observing")
 }
 
 test "a night can be planned and started from the keyboard, but not from another room" {

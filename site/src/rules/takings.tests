@@ -21,6 +21,18 @@ test "a third hour earns no more than two, and a fifth catches the supernova" {
   expect figures_by_hour(game, 5)[3..] == [134, 290]
 }
 
+// README.md's first night relies on this.
+test "in any sky, the first row is a spiral whose best hour brings $10 and a $12 print" (
+  seed: u32,
+) {
+  var game = Game(seed)
+  first = planning.rows(game)[0]
+  planning.add_hour(edit game, first)
+  expect game.pictures[first].target.kind == :spiral and of_row(game, first) == 22
+  finish_night(edit game)
+  expect (game.discovery_count(), game.cash, game.pictures[first].offer()) == (1, 10, 12)
+}
+
 test "what's been paid, or is on sale, is left out, and selling it changes nothing" {
   var game = known_game()
   planning.fill_night(edit game, saffron)
